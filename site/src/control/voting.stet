@@ -1,6 +1,6 @@
 // How a bay's three sensors vote, and what the controller believes as a result.
+import ../units { Tenths }
 
-pub type Tenths = Decimal(1)
 pub type Sensor = a | b | c
 
 // The temperature is in °C, and the humidity is relative, in percent.
