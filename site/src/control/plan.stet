@@ -1,0 +1,114 @@
+// What the controller would like each device to do, before overrides and safety locks have a say.
+// A device that's running carries on past the point where it started, so that it doesn't chatter.
+import ../units { Percent, Tenths }
+import ./crops { Crop }
+import ./dew
+import ./equipment { PerDevice }
+import ./outdoors { Outdoors }
+import ./voting { Reading }
+
+pub type Reason =
+  | idle
+  | cold
+  | hot
+  | drying
+  | strong_sun
+  | night_screen
+  | dry_air
+  | near_dew
+  | split_vote
+  | overridden(until: Int)
+  | wind_lock
+  | dew_lock
+
+pub data Choice { level: Percent = 0, reason: Reason = :idle }
+pub type Plan = PerDevice<Choice>
+
+// All that a plan may depend on. It has no single sensor's reading, and none of the truth.
+pub data Situation { crop: Crop, air: Reading, is_split: Bool, dew: dew.Watch, outdoors: Outdoors }
+
+// The sun, in W/m², that's worth shading against.
+pub const strong_sun = 500
+
+// Each device starts a little before the crop would be uncomfortable.
+pub fn Situation.heat_below(self) -> Tenths { @crop.coolest + 1.0 }
+pub fn Situation.heat_until(self) -> Tenths { @crop.coolest + 2.0 }
+pub fn Situation.vent_above(self) -> Tenths { @crop.warmest - 3.0 }
+pub fn Situation.vent_until(self) -> Tenths { @crop.warmest - 4.5 }
+pub fn Situation.shade_above(self) -> Tenths { @crop.warmest - 1.0 }
+pub fn Situation.mist_until(self) -> Tenths { @crop.driest + 8.0 }
+
+pub fn make(situation: Situation, earlier: Plan) -> Plan {
+  PerDevice {
+    heat: situation.heat(earlier.heat.reason),
+    vents: situation.vents(earlier.vents.reason),
+    shade: situation.shade(earlier.shade.reason),
+    mist: situation.mist(earlier.mist.reason),
+  }
+}
+
+fn Situation.heat(self, earlier: Reason) -> Choice {
+  limit = if earlier == :cold { @heat_until() } else { @heat_below() }
+  warming = if @air.temperature < limit { ramp(@heat_until() - @air.temperature, 2.0) } else { 0 }
+
+  // Warmth lifts the leaves away from the dew point, but isn't worth overheating the crop for.
+  if @dew.risk != :dry and @air.temperature < @vent_above() {
+    drying = min(@drying_effort(4.0), ramp(@vent_above() - @air.temperature, 4.0))
+    return Choice { level: max(warming, drying), reason: :drying }
+  }
+
+  if warming > 0 { Choice { level: warming, reason: :cold } } else { Choice {} }
+}
+
+fn Situation.vents(self, earlier: Reason) -> Choice {
+  limit = if earlier == :hot { @vent_until() } else { @vent_above() }
+  if @air.temperature > limit {
+    return Choice { level: ramp(@air.temperature - @vent_until(), 4.0), reason: :hot }
+  }
+
+  if @dew.risk == :dry {
+    Choice {}
+  } else {
+    Choice { level: @drying_effort(15.0), reason: :drying }
+  }
+}
+
+fn Situation.shade(self, earlier: Reason) -> Choice {
+  if @outdoors.is_dark() and (@dew.risk != :dry or earlier == :night_screen) {
+    return Choice { level: 100, reason: :night_screen }
+  }
+
+  if @outdoors.sun >= strong_sun and (@air.temperature > @shade_above() or earlier == :strong_sun) {
+    return Choice { level: 70, reason: :strong_sun }
+  }
+
+  Choice {}
+}
+
+fn Situation.mist(self, earlier: Reason) -> Choice {
+  if @dew.risk != :dry { return Choice { reason: :near_dew } }
+  if @is_split { return Choice { reason: :split_vote } }
+
+  if @air.temperature > (if earlier == :hot { @shade_above() - 1.0 } else { @crop.warmest }) {
+    return Choice { level: 60, reason: :hot }
+  }
+
+  if @air.humidity < (if earlier == :dry_air { @mist_until() } else { @crop.driest }) {
+    return Choice { level: ramp(@mist_until() - @air.humidity, 20.0), reason: :dry_air }
+  }
+
+  Choice {}
+}
+
+fn Situation.drying_effort(self, full_at: Tenths) -> Percent {
+  require full_at > 0.0
+
+  ramp(dew.dry_margin - @dew.margin(), full_at)
+}
+
+// A level that grows with the error in steps of 5%, and is 100% once the error reaches `full_at`.
+fn ramp(error: Tenths, full_at: Tenths) -> Percent {
+  require full_at > 0.0
+
+  (error.units * 20 / full_at.units).clamp(1, 20) * 5
+}
