@@ -60,7 +60,7 @@ pub data Vote { left_out: Sensor? = none, minutes_agreeing: Int = 0 }
 // The vote one minute later.
 pub fn Vote.next(self, readings: Readings) -> Vote {
   claim every sensor: Sensor {
-    if readings.outvote(sensor) { result.left_out == sensor }
+    if readings.outvote(sensor) { result == Vote { left_out: sensor } }
   }
 
   // No sensor is dropped without having lost a vote.

@@ -1,0 +1,127 @@
+// One minute's decision for one bay. The sensors vote, the controller plans, the grower's overrides
+// replace parts of the plan, and the safety locks have the last word.
+import ./crops { Crop }
+import ./dew
+import ./equipment { Device, PerDevice }
+import ./outdoors { Outdoors }
+import ./overrides { Overrides, in_force }
+import ./plan { Choice, Plan, Situation }
+import ./voting { Readings, Sensor, Vote }
+import ../units { Percent }
+
+pub data Inputs {
+  minute: Int,
+  crop: Crop,
+  readings: Readings,
+  outdoors: Outdoors,
+  overrides: Overrides,
+}
+
+// What the controller carries from one minute to the next.
+pub data Memory {
+  vote: Vote = Vote {},
+  risk: dew.Risk = :dry,
+  wanted: Plan = equipment.for_all(Choice {}),
+  shade: Percent = 0,
+}
+
+// Only this file can make a Decision, so every one that the page holds keeps the rules below.
+pub type Decision {
+  pub readonly inputs: Inputs,
+  pub readonly vote: Vote,
+  pub readonly situation: Situation,
+  pub readonly wanted: Plan,
+  pub readonly orders: Plan,
+}
+  // A sensor that disagrees with two agreeing neighbors is left out.
+  claim every sensor: Sensor {
+    if @inputs.readings.outvote(sensor) { @vote.left_out == sensor }
+  }
+  // Mist is off in a flagged bay, and so is off whenever the leaves seem to be near the dew point.
+  claim if @situation.dew.risk == :flagged { @orders.mist.level == 0 }
+  claim if @situation.dew.leaf - @situation.dew.dew_point <= 1.0 { @orders.mist.level == 0 }
+  // High wind closes the vents, whatever the overrides say.
+  claim if @inputs.outdoors.wind >= 40 { @orders.vents.level == 0 }
+
+pub fn decide(inputs: Inputs, memory: Memory) -> Decision {
+  claim result.inputs == inputs
+
+  // Unless its device is locked, an override is obeyed before its stated minute, and never after.
+  claim every device: Device {
+    (device == :vents and inputs.outdoors.wind >= 40)
+      or (device == :mist and result.situation.dew.risk == :flagged)
+      or if inputs.overrides.get(device) is some(override) and inputs.minute < override.until {
+        result.orders.get(device).level == override.level
+      } else {
+        result.orders.get(device) == result.wanted.get(device)
+      }
+  }
+
+  vote = memory.vote.next(inputs.readings)
+  air = vote.belief(inputs.readings)
+  situation = Situation {
+    crop: inputs.crop,
+    air,
+    is_split: vote.is_split(inputs.readings),
+    dew: dew.watch(memory.risk, air, inputs.outdoors, memory.shade),
+    outdoors: inputs.outdoors,
+  }
+
+  wanted = plan.make(situation, memory.wanted)
+  var orders = PerDevice {
+    heat: inputs.override_or(:heat, wanted.heat),
+    vents: inputs.override_or(:vents, wanted.vents),
+    shade: inputs.override_or(:shade, wanted.shade),
+    mist: inputs.override_or(:mist, wanted.mist),
+  }
+
+  if inputs.outdoors.is_high_wind() { orders.vents = Choice { level: 0, reason: :wind_lock } }
+  if situation.dew.risk == :flagged { orders.mist = Choice { level: 0, reason: :dew_lock } }
+  Decision { inputs, vote, situation, wanted, orders }
+}
+
+fn Inputs.override_or(self, device: Device, wanted: Choice) -> Choice {
+  override = in_force(@overrides, device, @minute) else return wanted
+  Choice { level: override.level, reason: :overridden(override.until) }
+}
+
+pub fn Decision.memory(self) -> Memory {
+  Memory { vote: @vote, risk: @situation.dew.risk, wanted: @wanted, shade: @orders.shade.level }
+}
+
+// An outvoted sensor has no say: put any other outvoted reading in its place, and the orders are
+// the same, as is all that's remembered for later minutes.
+pub proof fn outvoted_reading_changes_nothing(
+  inputs: Inputs,
+  other: Readings,
+  odd: Sensor,
+  memory: Memory,
+) {
+  require inputs.readings.outvote(odd) and other.outvote(odd)
+  require every sensor: Sensor {
+    sensor == odd or other.from(sensor) == inputs.readings.from(sensor)
+  }
+
+  claim if decide(inputs, memory) returns first {
+    if decide(Inputs { ..inputs, readings: other }, memory) returns second {
+      first.orders == second.orders and first.memory() == second.memory()
+    }
+  }
+}
+
+// From its stated minute on, an override might as well not be there.
+pub proof fn ended_override_changes_nothing(inputs: Inputs, without: Overrides, memory: Memory) {
+  require every device: Device {
+    if inputs.overrides.get(device) is some(override) and override.until <= inputs.minute {
+      without.get(device) is none
+    } else {
+      without.get(device) == inputs.overrides.get(device)
+    }
+  }
+
+  claim if decide(inputs, memory) returns first {
+    if decide(Inputs { ..inputs, overrides: without }, memory) returns second {
+      first.orders == second.orders
+    }
+  }
+}
