@@ -1,0 +1,121 @@
+// One bay at one minute: the truth, what the controller made of it, and what's really running.
+import ../clock { Minute }
+import ../control/controller { Decision, Inputs, Memory }
+import ../control/crops { Crop }
+import ../control/equipment { Device, PerDevice }
+import ../control/outdoors { Outdoors }
+import ../control/overrides { Override, Overrides, in_force, no_overrides }
+import ../control/voting { Reading, Sensor }
+import ../units { Percent }
+import ./climate { Climate, Levels }
+import ./sensors { Health }
+
+// Something that the grower, or bad luck, does to a bay.
+pub type Change =
+  | override(Device, Override)
+  | release(Device)
+  | jam
+  | unjam
+  | freeze(Sensor)
+  | drift(Sensor)
+  | repair(Sensor)
+
+// What the changes so far add up to.
+pub data Setup {
+  overrides: Overrides = no_overrides,
+  jammed_at: Percent? = none,
+  sensors: [Health; 3] = [:sound, :sound, :sound],
+}
+
+// The facts of a minute that no change can alter.
+pub data Truth { minute: Minute, crop: Crop, outdoors: Outdoors, climate: Climate }
+
+pub type Bay {
+  pub readonly truth: Truth,
+  pub readonly setup: Setup,
+  pub readonly decision: Decision,
+  pub readonly running: Levels,
+}
+  // The controller was told the right time, weather and overrides.
+  claim @decision.inputs.minute == @truth.minute and @decision.inputs.outdoors == @truth.outdoors
+  claim @decision.inputs.overrides == @setup.overrides
+  // The equipment does as it's ordered, apart from a jammed vent.
+  claim every device: Device {
+    @running.get(device) == @decision.orders.get(device).level
+      or (device == :vents and @setup.jammed_at is not none)
+  }
+  // Both locks hold for the equipment itself, even when a vent is jammed.
+  claim if @decision.situation.dew.risk == :flagged { @running.mist == 0 }
+  claim if @truth.outdoors.wind >= 40 { @running.vents == 0 }
+
+// The changes take effect at once and in order, so a vent that's opened and then jammed in the
+// same minute is jammed open.
+pub fn Bay.new(truth: Truth, setup: Setup, memory: Memory, changes: [Change]) -> Bay {
+  claim identical(result.truth, truth)
+
+  // Nothing but a change alters an override, so none is cut short or extended.
+  claim if changes.is_empty() { result.setup.overrides == setup.overrides }
+
+  var bay = settle(truth, setup, memory)
+  for change in changes { bay = settle(truth, bay.setup_after(change), memory) }
+  bay
+}
+
+fn settle(truth: Truth, setup: Setup, memory: Memory) -> Bay {
+  claim identical(result.truth, truth) and result.setup.overrides == setup.overrides
+
+  Truth { minute, crop, outdoors, climate } = truth
+  readings = sensors.read_all(setup.sensors, climate, crop, minute)
+  inputs = Inputs { minute, crop, readings, outdoors, overrides: setup.overrides }
+  decision = controller.decide(inputs, memory)
+
+  // It's the motor that jams. The storm latch drops a vent shut without it, and there it stays.
+  jammed_at: Percent? = if outdoors.is_high_wind() and setup.jammed_at is not none {
+    0
+  } else {
+    setup.jammed_at
+  }
+
+  running = PerDevice {
+    heat: decision.orders.heat.level,
+    vents: jammed_at else decision.orders.vents.level,
+    shade: decision.orders.shade.level,
+    mist: decision.orders.mist.level,
+  }
+
+  Bay { truth, setup: Setup { ..setup, jammed_at }, decision, running }
+}
+
+fn Bay.setup_after(self, change: Change) -> Setup {
+  claim every device: Device {
+    result.overrides.get(device) == match change {
+      :override(changed, override) if changed == device => some(override)
+      :release(changed) if changed == device => none
+      else => @setup.overrides.get(device)
+    }
+  }
+
+  var setup = @setup
+  match change {
+    :override(device, override) => setup.overrides.set(device, override)
+    :release(device) => setup.overrides.set(device, none)
+    :jam => setup.jammed_at = @running.vents
+    :unjam => setup.jammed_at = none
+    :freeze(sensor) => setup.sensors[Int(sensor)] = :frozen(@reading(sensor))
+    :drift(sensor) => setup.sensors[Int(sensor)] = :drifting(@truth.minute)
+    :repair(sensor) => setup.sensors[Int(sensor)] = :sound
+  }
+
+  setup
+}
+
+pub fn Bay.crop(self) -> Crop { @truth.crop }
+pub fn Bay.belief(self) -> Reading { @decision.situation.air }
+pub fn Bay.is_flagged(self) -> Bool { @decision.situation.dew.risk == :flagged }
+pub fn Bay.is_jammed(self) -> Bool { @setup.jammed_at is not none }
+pub fn Bay.reading(self, sensor: Sensor) -> Reading { @decision.inputs.readings.from(sensor) }
+pub fn Bay.health(self, sensor: Sensor) -> Health { @setup.sensors[Int(sensor)] }
+
+pub fn Bay.override_of(self, device: Device) -> Override? {
+  in_force(@setup.overrides, device, @truth.minute)
+}
