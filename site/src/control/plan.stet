@@ -27,16 +27,22 @@ pub type Plan = PerDevice<Choice>
 // All that a plan may depend on. It has no single sensor's reading, and none of the truth.
 pub data Situation { crop: Crop, air: Reading, is_split: Bool, dew: dew.Watch, outdoors: Outdoors }
 
-// The sun, in W/m², that's worth shading against.
-pub const strong_sun = 500
-
 // Each device starts a little before the crop would be uncomfortable.
 pub fn Situation.heat_below(self) -> Tenths { @crop.coolest + 1.0 }
 pub fn Situation.heat_until(self) -> Tenths { @crop.coolest + 2.0 }
 pub fn Situation.vent_above(self) -> Tenths { @crop.warmest - 3.0 }
 pub fn Situation.vent_until(self) -> Tenths { @crop.warmest - 4.5 }
-pub fn Situation.shade_above(self) -> Tenths { @crop.warmest - 1.0 }
+pub fn Situation.cool_until(self) -> Tenths { @crop.warmest - 2.0 }
 pub fn Situation.mist_until(self) -> Tenths { @crop.driest + 8.0 }
+
+// With the vents locked by the wind, shade is the first way left to cool, so it starts sooner.
+pub fn Situation.strong_sun(self) -> Int {
+  if @outdoors.is_high_wind() { 200 } else { 500 }
+}
+
+pub fn Situation.shade_above(self) -> Tenths {
+  if @outdoors.is_high_wind() { @vent_until() } else { @crop.warmest - 1.0 }
+}
 
 pub fn make(situation: Situation, earlier: Plan) -> Plan {
   PerDevice {
@@ -52,8 +58,8 @@ fn Situation.heat(self, earlier: Reason) -> Choice {
   warming = if @air.temperature < limit { ramp(@heat_until() - @air.temperature, 2.0) } else { 0 }
 
   // Warmth lifts the leaves away from the dew point, but isn't worth overheating the crop for.
-  if @dew.risk != :dry and @air.temperature < @vent_above() {
-    drying = min(@drying_effort(4.0), ramp(@vent_above() - @air.temperature, 4.0))
+  if @dew.risk != :dry and @air.temperature < @vent_until() {
+    drying = min(@drying_effort(4.0), ramp(@vent_until() - @air.temperature, 3.0))
     return Choice { level: max(warming, drying), reason: :drying }
   }
 
@@ -66,11 +72,7 @@ fn Situation.vents(self, earlier: Reason) -> Choice {
     return Choice { level: ramp(@air.temperature - @vent_until(), 4.0), reason: :hot }
   }
 
-  if @dew.risk == :dry {
-    Choice {}
-  } else {
-    Choice { level: @drying_effort(15.0), reason: :drying }
-  }
+  if @dew.risk == :dry { Choice {} } else { Choice { level: @drying_effort(8.0), reason: :drying } }
 }
 
 fn Situation.shade(self, earlier: Reason) -> Choice {
@@ -78,8 +80,9 @@ fn Situation.shade(self, earlier: Reason) -> Choice {
     return Choice { level: 100, reason: :night_screen }
   }
 
-  if @outdoors.sun >= strong_sun and (@air.temperature > @shade_above() or earlier == :strong_sun) {
-    return Choice { level: 70, reason: :strong_sun }
+  if @outdoors.sun >= @strong_sun()
+      and (@air.temperature > @shade_above() or earlier == :strong_sun) {
+    return Choice { level: if @outdoors.is_high_wind() { 100 } else { 70 }, reason: :strong_sun }
   }
 
   Choice {}
@@ -89,8 +92,8 @@ fn Situation.mist(self, earlier: Reason) -> Choice {
   if @dew.risk != :dry { return Choice { reason: :near_dew } }
   if @is_split { return Choice { reason: :split_vote } }
 
-  if @air.temperature > (if earlier == :hot { @shade_above() - 1.0 } else { @crop.warmest }) {
-    return Choice { level: 60, reason: :hot }
+  if @air.temperature > (if earlier == :hot { @cool_until() } else { @crop.warmest }) {
+    return Choice { level: 100, reason: :hot }
   }
 
   if @air.humidity < (if earlier == :dry_air { @mist_until() } else { @crop.driest }) {

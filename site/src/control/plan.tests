@@ -33,7 +33,7 @@ test "a warming bay gets vents, then shade, then mist" {
     == PerDevice { ..idle, vents: Choice { level: 50, reason: :hot } }
   shaded = make(tomatoes(26.5, sun: 700), idle)
   expect (shaded.vents.level, shaded.shade.level, shaded.mist.level) == (100, 70, 0)
-  expect make(tomatoes(27.1, sun: 700), idle).mist == Choice { level: 60, reason: :hot }
+  expect make(tomatoes(27.1, sun: 700), idle).mist == Choice { level: 100, reason: :hot }
 }
 
 test "the shade stays drawn until the sun weakens" {
@@ -42,11 +42,16 @@ test "the shade stays drawn until the sun weakens" {
   expect make(tomatoes(26.5, sun: 499), shaded).shade.level == 0
 }
 
+test "high wind draws the shade sooner, and fully" {
+  gale = Situation { ..tomatoes(23.0), outdoors: Outdoors { sun: 200, wind: 40 } }
+  expect make(gale, idle).shade == Choice { level: 100, reason: :strong_sun }
+}
+
 test "a damp night gets heat, a crack of vent and the screen, which stays until sunrise" {
   drying = make(damp(tomatoes(19.0, sun: 0)), idle)
   expect drying == PerDevice {
     heat: Choice { level: 50, reason: :drying },
-    vents: Choice { level: 10, reason: :drying },
+    vents: Choice { level: 25, reason: :drying },
     shade: Choice { level: 100, reason: :night_screen },
     mist: Choice { reason: :near_dew },
   }

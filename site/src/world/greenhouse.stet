@@ -1,0 +1,79 @@
+// All four bays at one minute, and the step to the next.
+import ../clock { Minute }
+import ../control/controller { Memory }
+import ../control/crops { Crop }
+import ../control/outdoors { Outdoors }
+import ./bay { Bay, Change, Setup, Truth }
+import ./climate { Climate }
+import ./tally { Tally }
+import ./weather
+
+pub data Event { minute: Minute, crop: Crop, change: Change }
+
+// What goes wrong even if the grower touches nothing, and when it's mended.
+pub const mishaps: List<Event> = [
+  Event { minute: clock.at(:monday, 5), crop: :tomatoes, change: :freeze(:b) },
+  Event { minute: clock.at(:tuesday, 8), crop: :tomatoes, change: :repair(:b) },
+  Event { minute: clock.at(:tuesday, 21), crop: :cucumbers, change: :drift(:c) },
+  Event { minute: clock.at(:wednesday, 16), crop: :cucumbers, change: :repair(:c) },
+  Event { minute: clock.at(:friday, 15), crop: :seedlings, change: :jam },
+  Event { minute: clock.at(:friday, 22), crop: :seedlings, change: :unjam },
+  Event { minute: clock.at(:saturday, 13), crop: :lettuce, change: :freeze(:a) },
+  Event { minute: clock.at(:sunday, 10), crop: :lettuce, change: :repair(:a) },
+]
+
+pub type Greenhouse {
+  pub readonly minute: Minute,
+  pub readonly outdoors: Outdoors,
+  bays: List<Bay>,
+  tallies: List<Tally>,
+}
+  // Every bay goes by the clock and the wind that the page shows.
+  claim every bay in @bays {
+    bay.truth.minute == @minute and bay.truth.outdoors == @outdoors
+  }
+
+pub fn Greenhouse.new(events: [Event]) -> Greenhouse {
+  claim result.minute == 0
+
+  outdoors = weather.at(0)
+  bays = Crop.all.map(crop => {
+    truth = Truth { minute: 0, crop, outdoors, climate: Climate(F64(crop.coolest) + 1.5, 68.0) }
+    Bay(truth, Setup {}, Memory {}, changes_for(truth, events))
+  })
+
+  Greenhouse { minute: 0, outdoors, bays, tallies: Crop.all.map(_ => Tally {}) }
+}
+
+// The greenhouse one minute later. Of the events, only those of that minute matter.
+pub fn Greenhouse.next(self, events: [Event]) -> Greenhouse {
+  require @minute < clock.last_minute
+  claim result.minute == @minute + 1
+
+  minute = @minute + 1
+  outdoors = weather.at(minute)
+  bays = @bays.map(bay => {
+    crop = bay.crop()
+    climate = bay.truth.climate.next(crop, bay.running, @outdoors, @climates_beside(crop))
+    truth = Truth { minute, crop, outdoors, climate }
+    Bay(truth, bay.setup, bay.decision.memory(), changes_for(truth, events))
+  })
+
+  tallies = Crop.all.map(crop => @tally(crop).plus(@bay(crop)))
+  Greenhouse { minute, outdoors, bays, tallies }
+}
+
+pub fn Greenhouse.bay(self, crop: Crop) -> read Bay { @bays[Int(crop)] }
+pub fn Greenhouse.tally(self, crop: Crop) -> Tally { @tallies[Int(crop)] }
+
+fn Greenhouse.climates_beside(self, crop: Crop) -> List<Climate> {
+  Crop.all
+    .filter(other => (Int(other) - Int(crop)).abs() == 1)
+    .map(other => @bay(other).truth.climate)
+}
+
+fn changes_for(truth: Truth, events: [Event]) -> List<Change> {
+  events
+    .filter(event => event.minute == truth.minute and event.crop == truth.crop)
+    .map(event => event.change)
+}
