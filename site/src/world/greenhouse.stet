@@ -37,10 +37,11 @@ pub fn Greenhouse.new(events: [Event]) -> Greenhouse {
   claim result.minute == 0
 
   outdoors = weather.at(0)
-  bays = Crop.all.map(crop => {
+  var bays = List<Bay>()
+  for crop in Crop.all {
     truth = Truth { minute: 0, crop, outdoors, climate: Climate(F64(crop.coolest) + 1.5, 68.0) }
-    Bay(truth, Setup {}, Memory {}, changes_for(truth, events))
-  })
+    bays.push(Bay(truth, Setup {}, Memory {}, changes_for(truth, events)))
+  }
 
   Greenhouse { minute: 0, outdoors, bays, tallies: Crop.all.map(_ => Tally {}) }
 }
@@ -52,12 +53,13 @@ pub fn Greenhouse.next(self, events: [Event]) -> Greenhouse {
 
   minute = @minute + 1
   outdoors = weather.at(minute)
-  bays = @bays.map(bay => {
+  var bays = List<Bay>()
+  for bay in @bays {
     crop = bay.crop()
     climate = bay.truth.climate.next(crop, bay.running, @outdoors, @climates_beside(crop))
     truth = Truth { minute, crop, outdoors, climate }
-    Bay(truth, bay.setup, bay.decision.memory(), changes_for(truth, events))
-  })
+    bays.push(Bay(truth, bay.setup, bay.decision.memory(), changes_for(truth, events)))
+  }
 
   tallies = Crop.all.map(crop => @tally(crop).plus(@bay(crop)))
   Greenhouse { minute, outdoors, bays, tallies }
