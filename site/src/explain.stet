@@ -1,0 +1,86 @@
+// The controller's reasons, in a grower's words. Every figure comes from the decision itself.
+import ./clock
+import ./control/dew
+import ./control/equipment { Device }
+import ./control/outdoors { high_wind }
+import ./control/plan { Reason, Situation }
+import ./units { Percent }
+import ./world/bay { Bay }
+
+pub table level_text(device: Device, level: Percent) -> Text {
+  :vents | 0 => "Shut"
+  _      | 0 => "Off"
+  _      | _ => "{level}%"
+}
+
+// Why a device is doing what it's doing.
+pub fn choice(bay: Bay, device: Device) -> Text {
+  order = bay.decision.orders.get(device)
+  var text = because(bay.decision.situation, device, order.reason)
+
+  if order.reason is :overridden(_) {
+    wanted = bay.decision.wanted.get(device).level
+    text += " The controller would choose {level_text(device, wanted).lower_ascii()}."
+  } else if bay.override_of(device) is some(override) {
+    text += " Your override gives way, and still ends at {clock.stamp(override.until)}."
+  }
+
+  if device == :vents and bay.is_jammed() and order.reason != :wind_lock {
+    return "The motor is jammed, and ignores the order ({level_text(device, order.level).lower_ascii()}). {text}"
+  }
+
+  text
+}
+
+fn because(situation: Situation, device: Device, reason: Reason) -> Text {
+  Situation { air, outdoors, .. } = situation
+  leaves = margin_text(situation.dew)
+  match reason {
+    :idle => idle_because(situation, device)
+    :cold =>
+      "The air is {air.temperature} °C, so it's warming the bay toward {situation.heat_until()} °C."
+    :hot if device == :mist =>
+      "The air is {air.temperature} °C, so mist is cooling it toward {situation.cool_until()} °C."
+    :hot => "The air is {air.temperature} °C, so it's venting toward {situation.vent_until()} °C."
+    :drying if device == :heat => "Leaves are {leaves}, so it's warming them."
+    :drying => "Leaves are {leaves}, so it's letting damp air out."
+    :strong_sun => "The sun is {outdoors.sun} W/m² and has warmed the bay, so it's shaded until that falls below {situation.strong_sun()}."
+    :night_screen =>
+      "Dew came close tonight, so the screen keeps the cold sky off the leaves until sunrise."
+    :dry_air => "Humidity is {air.humidity}%, so it's misting toward {situation.mist_until()}%."
+    :near_dew => "Leaves are {leaves}, which is too close to add water."
+    :split_vote => "The sensors don't agree, and it won't add water on a guess."
+    :overridden(until) => "You set this until {clock.stamp(until)}."
+    :wind_lock =>
+      "The wind is {outdoors.wind} km/h. At {high_wind} or more, every vent is latched shut."
+    :dew_lock => "The bay is flagged for condensation, so mist is locked off."
+  }
+}
+
+fn idle_because(situation: Situation, device: Device) -> Text {
+  air = situation.air
+  match device {
+    :heat if situation.dew.risk != :dry =>
+      "The air is {air.temperature} °C, which is too warm to dry with more heat."
+    :heat => "The air is {air.temperature} °C. Heat starts below {situation.heat_below()} °C."
+    :vents => "The air is {air.temperature} °C. Vents open above {situation.vent_above()} °C."
+    :shade => "The sun is {situation.outdoors.sun} W/m². Shade needs {situation.strong_sun()} W/m², and air above {situation.shade_above()} °C."
+    :mist => "Humidity is {air.humidity}%. Mist starts below {situation.crop.driest}%."
+  }
+}
+
+fn margin_text(watch: dew.Watch) -> Text {
+  margin = watch.margin()
+  if margin == 0.0 { return "at the dew point" }
+  "{margin.abs()} °C {if margin > 0.0 { "above" } else { "below" }} the dew point"
+}
+
+pub fn dew_watch(watch: dew.Watch) -> Text {
+  outlook = if watch.risk == :flagged {
+    "The flag clears at {dew.unflag_margin} °C above."
+  } else {
+    "It flags the bay at {dew.flag_margin} °C above."
+  }
+
+  "The controller puts the leaves at {watch.leaf} °C, which is {margin_text(watch)}. {outlook}"
+}

@@ -1,0 +1,56 @@
+import ./control/controller { Memory }
+import ./control/outdoors { Outdoors }
+import ./control/overrides { Override }
+import ./control/voting { Reading }
+import ./units { Tenths }
+import ./world/bay { Change, Setup, Truth }
+import ./world/climate { Climate }
+import ./world/sensors { Health }
+
+// Three frozen sensors give the controller an exact belief.
+fn tomatoes(temperature: Tenths, humidity: Tenths, outdoors: Outdoors, changes: [Change]) -> Bay {
+  stuck = Health.frozen(Reading { temperature, humidity })
+  truth = Truth { minute: 0, crop: :tomatoes, outdoors, climate: Climate(0.0, 50.0) }
+  Bay(truth, Setup { sensors: [stuck, stuck, stuck] }, Memory {}, changes)
+}
+
+fn choices(bay: Bay) -> List<Text> { Device.all.map(device => choice(bay, device)) }
+
+test "a cold, dry night" {
+  expect choices(tomatoes(15.0, 45.0, Outdoors {}, [])) == [
+    "The air is 15.0 °C, so it's warming the bay toward 18.0 °C.",
+    "The air is 15.0 °C. Vents open above 24.0 °C.",
+    "The sun is 0 W/m². Shade needs 500 W/m², and air above 26.0 °C.",
+    "Humidity is 45.0%, so it's misting toward 58.0%.",
+  ]
+}
+
+test "a hot afternoon" {
+  expect choices(tomatoes(28.0, 55.0, Outdoors { sun: 800 }, [])) == [
+    "The air is 28.0 °C. Heat starts below 17.0 °C.",
+    "The air is 28.0 °C, so it's venting toward 22.5 °C.",
+    "The sun is 800 W/m² and has warmed the bay, so it's shaded until that falls below 500.",
+    "The air is 28.0 °C, so mist is cooling it toward 25.0 °C.",
+  ]
+}
+
+test "a saturated night, with the mist overridden" {
+  bay = tomatoes(20.0, 100.0, Outdoors {}, [:override(:mist, Override { level: 50, until: 90 })])
+  expect choices(bay) == [
+    "Leaves are 1.8 °C below the dew point, so it's warming them.",
+    "Leaves are 1.8 °C below the dew point, so it's letting damp air out.",
+    "Dew came close tonight, so the screen keeps the cold sky off the leaves until sunrise.",
+    "The bay is flagged for condensation, so mist is locked off. Your override gives way, and still ends at Mon 01:30.",
+  ]
+  expect dew_watch(bay.decision.situation.dew)
+    == "The controller puts the leaves at 18.2 °C, which is 1.8 °C below the dew point. The flag clears at 2.0 °C above."
+}
+
+test "an override of a jammed vent" {
+  bay = tomatoes(20.0, 60.0, Outdoors {}, [
+    :jam,
+    :override(:vents, Override { level: 50, until: 9 }),
+  ])
+  expect choice(bay, :vents)
+    == "The motor is jammed, and ignores the order (50%). You set this until Mon 00:09. The controller would choose shut."
+}
