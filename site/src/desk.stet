@@ -1,0 +1,38 @@
+// The page's state, and all the ways to change it.
+import ./clock { Minute }
+import ./week { Week }
+
+// By now there's something on the charts, and a frozen sensor has been voted out.
+const opening_minute: Minute = clock.at(:monday, 11)
+
+const tick = 100ms
+
+pub table Speed | label: Str | minutes_a_tick: Int {
+  slow          | "10 min/s" | 1
+  steady        | "1 h/s"    | 6
+  fast          | "4 h/s"    | 24
+}
+
+pub var week = Week(opening_minute, [])
+pub var is_playing = false
+pub var speed = Speed.steady
+
+pub live house = @week.at(@week.now)
+
+task run_clock {
+  run while @is_playing
+
+  loop {
+    await sleep(tick)
+    skip(@speed.minutes_a_tick)
+  }
+}
+
+pub fn go_to(minute: Int) {
+  @week.go_to(clock.within_week(minute))
+  if @week.is_over() { @is_playing = false }
+}
+
+pub fn skip(minutes: Int) { go_to(@week.now + minutes) }
+pub fn play_or_pause() { @is_playing = not @is_playing and not @week.is_over() }
+pub fn set_speed(chosen: Speed) { @speed = chosen }

@@ -1,0 +1,29 @@
+// The clock, and the buttons that move it.
+import icons { Icon }
+import ../clock
+import ../desk { Speed }
+
+pub view Toolbar() {
+  live is_over = desk.week.is_over()
+
+  <div class="toolbar">
+    <h1><Icon name={icons.sprout}/>"Greenhouse Climate Desk"</h1>
+    <p class="clock" role="timer">
+      "{clock.day_of(desk.week.now).label} {clock.time_text(desk.week.now)}"
+    </p>
+    <div class="transport">
+      <button class="primary play" disabled={@is_over} on.click={desk.play_or_pause()}>
+        if desk.is_playing {
+          <Icon name={icons.pause}/>"Pause"
+        } else {
+          <Icon name={icons.play}/>"Play"
+        }
+      </button>
+      <select aria-label="Speed" value={desk.speed} on.change={desk.set_speed(value)}>
+        for speed in Speed.all { <option value={speed.name}>{speed.label}</option> }
+      </select>
+      <button disabled={@is_over} on.click={desk.skip(1)}>"+1 min"</button>
+      <button disabled={@is_over} on.click={desk.skip(clock.hour)}>"+1 h"</button>
+    </div>
+  </div>
+}
