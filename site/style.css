@@ -7,7 +7,7 @@
   --font-heading: "Iowan Old Style", "Palatino Linotype", Georgia, serif;
 }
 
-body { background: var(--page); }
+html, body { background: var(--page); }
 
 .desk { max-width: 92rem; margin: 0 auto; padding: 0 clamp(0.6rem, 2vw, 1.5rem) 2rem; }
 .top { display: grid; gap: 0.6rem; padding: 0.75rem 0; background: var(--page); }

@@ -1,4 +1,6 @@
 // Greenhouse Climate Desk. This file lays out the page, whose parts are in views/.
+import ./views/bay_tabs { BayTabs }
+import ./views/scene { Scene }
 import ./views/timeline { Timeline }
 import ./views/toolbar { Toolbar }
 
@@ -8,5 +10,8 @@ view Page() {
       <Toolbar/>
       <Timeline/>
     </header>
+    <main>
+      <div class="house"><Scene/><BayTabs/></div>
+    </main>
   </div>
 }

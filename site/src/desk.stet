@@ -1,5 +1,6 @@
 // The page's state, and all the ways to change it.
 import ./clock { Minute }
+import ./control/crops { Crop }
 import ./week { Week }
 
 // By now there's something on the charts, and a frozen sensor has been voted out.
@@ -16,6 +17,7 @@ pub table Speed | label: Str | minutes_a_tick: Int {
 pub var week = Week(opening_minute, [])
 pub var is_playing = false
 pub var speed = Speed.steady
+pub var crop = Crop.tomatoes
 
 pub live house = @week.at(@week.now)
 
@@ -36,3 +38,4 @@ pub fn go_to(minute: Int) {
 pub fn skip(minutes: Int) { go_to(@week.now + minutes) }
 pub fn play_or_pause() { @is_playing = not @is_playing and not @week.is_over() }
 pub fn set_speed(chosen: Speed) { @speed = chosen }
+pub fn choose(chosen: Crop) { @crop = chosen }

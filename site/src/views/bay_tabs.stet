@@ -1,0 +1,41 @@
+// A tab under each bay, with what the controller believes about it.
+import widgets/tabs
+import ../control/crops { Crop }
+import ../control/dew { Risk }
+import ../desk
+import ../world/bay { Bay }
+
+pub view BayTabs() {
+  <tabs.Tabs
+    id="bays"
+    class="bay-tabs"
+    aria-label="Bays"
+    items={Crop.all}
+    selected={desk.crop}
+    on.select={desk.choose(value)}
+  >
+    view label(crop) { <Summary bay={desk.house.bay(crop)}/> }
+  </tabs.Tabs>
+}
+
+view Summary(bay: Bay) {
+  <span class="summary tab-{bay.crop().name}">
+    <b>{bay.crop().label}</b>
+    <span class="belief">"{bay.belief().temperature} °C · {bay.belief().humidity}%"</span>
+    <span class="badges">
+      <RiskBadge risk={bay.decision.situation.dew.risk}/>
+      if bay.decision.vote.left_out is some(sensor) {
+        <span class="badge warning">"{sensor.letter()} out"</span>
+      }
+      if bay.is_jammed() { <span class="badge danger">"Jam"</span> }
+    </span>
+  </span>
+}
+
+pub view RiskBadge(risk: Risk) {
+  match risk {
+    :dry => <span class="badge success">"No dew"</span>
+    :damp => <span class="badge warning">"Dew near"</span>
+    :flagged => <span class="badge danger">"Condensation"</span>
+  }
+}
