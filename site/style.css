@@ -4,6 +4,10 @@
 
 :root {
   --page: light-dark(#f3f6f0, #101512);
+  --heat: light-dark(#d9560f, #ff9350);
+  --vents: light-dark(#0d857a, #43cdbf);
+  --shade: light-dark(#7a57c2, #b49af0);
+  --mist: light-dark(#2379cf, #6cb4f7);
   --font-heading: "Iowan Old Style", "Palatino Linotype", Georgia, serif;
 }
 
@@ -15,4 +19,20 @@ html, body { background: var(--page); }
 @media (width >= 62rem) and (height >= 36rem) {
   html { scroll-padding-top: 8rem; }
   .top { position: sticky; top: 0; z-index: 5; }
+}
+
+main, .bay-panel, .controls { display: grid; grid-template-columns: minmax(0, 1fr); gap: 1rem; }
+.bay-panel { margin: 0; padding: 0; }
+
+.panel { display: grid; grid-template-columns: minmax(0, 1fr); align-content: start; gap: 0.6rem; padding: 0.9rem 1rem; border: 1px solid var(--border); border-radius: 12px; background: var(--card); }
+.panel > header { display: flex; flex-wrap: wrap; align-items: center; justify-content: space-between; gap: 0.5rem; }
+.panel h2 { margin: 0; font-size: 1.2rem; }
+.panel p { margin: 0; }
+
+/* On a wide screen, the chosen bay's panel wraps around the picture. */
+@media (width >= 62rem) {
+  main { grid-template-columns: minmax(0, 1fr) 26rem; grid-template-rows: auto 1fr; }
+  .house { grid-area: 1 / 1; z-index: 1; }
+  .bay-panel { grid-area: 1 / 1 / 3 / 3; grid-template: subgrid / subgrid; }
+  .controls { grid-area: 1 / 2 / 3; grid-template-rows: auto 1fr; }
 }

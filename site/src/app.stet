@@ -1,5 +1,10 @@
 // Greenhouse Climate Desk. This file lays out the page, whose parts are in views/.
+import widgets/tabs
+import widgets/toasts
+import ./desk
 import ./views/bay_tabs { BayTabs }
+import ./views/devices { Devices }
+import ./views/override_form { OverrideForm }
 import ./views/scene { Scene }
 import ./views/timeline { Timeline }
 import ./views/toolbar { Toolbar }
@@ -12,6 +17,11 @@ view Page() {
     </header>
     <main>
       <div class="house"><Scene/><BayTabs/></div>
+      <tabs.Panel id="bays" class="bay-panel">
+        <div class="controls"><Devices bay={desk.chosen_bay}/></div>
+      </tabs.Panel>
     </main>
+    if desk.overriding is some(device) { <OverrideForm device={device}/> }
+    <toasts.ToastList/>
   </div>
 }

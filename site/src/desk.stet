@@ -1,7 +1,10 @@
 // The page's state, and all the ways to change it.
+import widgets/toasts
 import ./clock { Minute }
 import ./control/crops { Crop }
+import ./control/equipment { Device }
 import ./week { Week }
+import ./world/bay { Change }
 
 // By now there's something on the charts, and a frozen sensor has been voted out.
 const opening_minute: Minute = clock.at(:monday, 11)
@@ -19,10 +22,14 @@ pub var is_playing = false
 pub var speed = Speed.steady
 pub var crop = Crop.tomatoes
 
+// The clock waits while an override is being filled in, so that the end it states stays true.
+pub var overriding: Device? = none
+
 pub live house = @week.at(@week.now)
+pub live chosen_bay = @house.bay(@crop)
 
 task run_clock {
-  run while @is_playing
+  run while @is_playing and @overriding is none
 
   loop {
     await sleep(tick)
@@ -39,3 +46,17 @@ pub fn skip(minutes: Int) { go_to(@week.now + minutes) }
 pub fn play_or_pause() { @is_playing = not @is_playing and not @week.is_over() }
 pub fn set_speed(chosen: Speed) { @speed = chosen }
 pub fn choose(chosen: Crop) { @crop = chosen }
+
+// Makes a change to the chosen bay, at the current minute.
+pub fn act(change: Change) {
+  dropped = @week.actions_ahead()
+  @week.act(@crop, change)
+  if dropped > 0 {
+    toasts.show(
+      "The week takes a new course from here, without your {dropped.with_noun("later change", "later changes")}."
+    )
+  }
+}
+
+pub fn open_override(device: Device) { @overriding = device }
+pub fn close_override() { @overriding = none }

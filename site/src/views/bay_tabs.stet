@@ -2,6 +2,7 @@
 import widgets/tabs
 import ../control/crops { Crop }
 import ../control/dew { Risk }
+import ../control/equipment { Device }
 import ../desk
 import ../world/bay { Bay }
 
@@ -26,6 +27,9 @@ view Summary(bay: Bay) {
       <RiskBadge risk={bay.decision.situation.dew.risk}/>
       if bay.decision.vote.left_out is some(sensor) {
         <span class="badge warning">"{sensor.letter()} out"</span>
+      }
+      if Device.all.any(device => bay.override_of(device) is not none) {
+        <span class="badge hue-1">"Override"</span>
       }
       if bay.is_jammed() { <span class="badge danger">"Jam"</span> }
     </span>

@@ -1,0 +1,75 @@
+import test_tabs { css, open_tab }
+import ../helpers { slide_to, start_override, text_of }
+
+with test_tabs
+
+test "each device shows its level and its reason" {
+  tab = open_tab("/")
+
+  // At 24.5 °C the bay is 2 degrees over its target, and 4 would open the vents fully.
+  expect text_of(tab, ".device h3") == "Heat Off | Vents 50% | Shade Off | Mist Off"
+  expect text_of(tab, ".device-vents .why") == "The air is 24.5 °C, so it's venting toward 22.5 °C."
+}
+
+test "an override starts at once in its own bay, and ends at its stated minute" {
+  tab = open_tab("/")
+  start_override(tab, "heat", 35, 61)
+  expect text_of(tab, ".device-heat .why")
+    == "You set this until Mon 12:01. The controller would choose off."
+  tab.click(css(".tab-lettuce"))
+  expect text_of(tab, ".device-heat .level") == "Off"
+  tab.click(css(".tab-tomatoes"))
+  tab.click("+1 h")
+  expect text_of(tab, ".device-heat .level, .override span") == "35% | Override: 35%, 1 min left"
+  tab.click("+1 min")
+  expect text_of(tab, ".device-heat .level, .override span") == "Off"
+}
+
+test "a second override replaces the first, and can be canceled" {
+  tab = open_tab("/")
+  start_override(tab, "vents", 100, 600)
+  start_override(tab, "vents", 0, 5)
+  expect text_of(tab, ".device-vents .level, .override span") == "Shut | Override: Shut, 5 min left"
+  tab.click("Cancel vents override")
+  expect text_of(tab, ".device-vents .level, .override span") == "50%"
+}
+
+test "the gale closes overridden vents, which reopen after it" {
+  tab = open_tab("/")
+  slide_to(tab, :thursday, 7, 0)
+  start_override(tab, "vents", 100, 900)
+  expect text_of(tab, ".device-vents .level") == "100%"
+  slide_to(tab, :thursday, 14, 0)
+  expect text_of(tab, ".device-vents.locked .level") == "Shut"
+  expect text_of(tab, ".device-vents .why")
+    == "The wind is 58 km/h. At 40 or more, every vent is latched shut. Your override gives way, and still ends at Thu 22:00."
+  slide_to(tab, :thursday, 21, 59)
+  expect text_of(tab, ".device-vents .level") == "100%"
+}
+
+test "mist can't be forced on in a flagged bay" {
+  tab = open_tab("/")
+  slide_to(tab, :thursday, 19, 0)
+  start_override(tab, "mist", 100, 30)
+  expect text_of(tab, ".device-mist.locked .level") == "Off"
+  expect text_of(tab, ".tab-tomatoes .badge") == "Condensation | Override"
+}
+
+test "a jammed vent ignores the night, until it's freed" {
+  tab = open_tab("/")
+  tab.click("Jam vent")
+  slide_to(tab, :monday, 23, 0)
+  expect text_of(tab, ".device-vents .level") == "50%"
+  tab.click("Free vent")
+  expect text_of(tab, ".device-vents .level") == "Shut"
+}
+
+test "changing the past says that it dropped a later change" {
+  tab = open_tab("/")
+  tab.click("Jam vent")
+  slide_to(tab, :monday, 10, 0)
+  start_override(tab, "shade", 50, 5)
+  expect tab.is_visible("The week takes a new course from here, without your 1 later change.")
+  tab.click("+1 h")
+  expect tab.is_visible("Jam vent")
+}
