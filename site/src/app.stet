@@ -2,6 +2,7 @@
 import widgets/tabs
 import widgets/toasts
 import ./desk
+import ./views/ballot { Ballot }
 import ./views/bay_tabs { BayTabs }
 import ./views/devices { Devices }
 import ./views/override_form { OverrideForm }
@@ -18,7 +19,7 @@ view Page() {
     <main>
       <div class="house"><Scene/><BayTabs/></div>
       <tabs.Panel id="bays" class="bay-panel">
-        <div class="controls"><Devices bay={desk.chosen_bay}/></div>
+        <div class="controls"><Devices bay={desk.chosen_bay}/><Ballot bay={desk.chosen_bay}/></div>
       </tabs.Panel>
     </main>
     if desk.overriding is some(device) { <OverrideForm device={device}/> }

@@ -4,6 +4,7 @@ import ./control/dew
 import ./control/equipment { Device }
 import ./control/outdoors { high_wind }
 import ./control/plan { Reason, Situation }
+import ./control/voting
 import ./units { Percent }
 import ./world/bay { Bay }
 
@@ -83,4 +84,26 @@ pub fn dew_watch(watch: dew.Watch) -> Text {
   }
 
   "The controller puts the leaves at {watch.leaf} °C, which is {margin_text(watch)}. {outlook}"
+}
+
+pub fn vote(bay: Bay) -> Text {
+  decision = bay.decision
+  sensor = decision.vote.left_out else {
+    if decision.situation.is_split {
+      return "No two sensors agree, so the controller guesses with the middle reading."
+    }
+
+    return "No sensor is outvoted, so the controller takes the middle reading."
+  }
+
+  (left, right) = sensor.neighbors()
+  (odd, others) = (sensor.letter(), "{left.letter()} and {right.letter()}")
+  if decision.inputs.readings.outvote(sensor) {
+    "{others} agree and {odd} doesn't, so the controller averages those two."
+  } else if decision.situation.is_split {
+    "{odd} is out, and now {others} disagree too. The controller guesses with their average."
+  } else {
+    remaining = voting.probation_minutes - decision.vote.minutes_agreeing
+    "{odd} lost an earlier vote. It has to agree with {others} for another {clock.duration_text(remaining)} to count again."
+  }
 }
