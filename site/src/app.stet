@@ -4,6 +4,7 @@ import widgets/toasts
 import ./desk
 import ./views/ballot { Ballot }
 import ./views/bay_tabs { BayTabs }
+import ./views/charts { Charts }
 import ./views/devices { Devices }
 import ./views/override_form { OverrideForm }
 import ./views/scene { Scene }
@@ -20,6 +21,7 @@ view Page() {
       <div class="house"><Scene/><BayTabs/></div>
       <tabs.Panel id="bays" class="bay-panel">
         <div class="controls"><Devices bay={desk.chosen_bay}/><Ballot bay={desk.chosen_bay}/></div>
+        <Charts/>
       </tabs.Panel>
     </main>
     if desk.overriding is some(device) { <OverrideForm device={device}/> }
