@@ -54,13 +54,13 @@ pub fn make(situation: Situation, earlier: Plan) -> Plan {
 }
 
 fn Situation.heat(self, earlier: Reason) -> Choice {
-  limit = if earlier == :cold { @heat_until() } else { @heat_below() }
+  limit = if earlier == :idle { @heat_below() } else { @heat_until() }
   warming = if @air.temperature < limit { ramp(@heat_until() - @air.temperature, 2.0) } else { 0 }
 
   // Warmth lifts the leaves away from the dew point, but isn't worth overheating the crop for.
   if @dew.risk != :dry and @air.temperature < @vent_until() {
     drying = min(@drying_effort(4.0), ramp(@vent_until() - @air.temperature, 3.0))
-    return Choice { level: max(warming, drying), reason: :drying }
+    if drying > warming { return Choice { level: drying, reason: :drying } }
   }
 
   if warming > 0 { Choice { level: warming, reason: :cold } } else { Choice {} }

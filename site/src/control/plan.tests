@@ -69,3 +69,11 @@ test "dry air is misted, unless the sensors can't agree on it" {
   expect make(dry, idle).mist == Choice { level: 50, reason: :dry_air }
   expect make(Situation { ..dry, is_split: true }, idle).mist == Choice { reason: :split_vote }
 }
+
+test "a bay that's both cold and damp is heated steadily, for whichever needs more" {
+  cold = make(damp(tomatoes(16.5)), idle)
+  expect cold.heat == Choice { level: 75, reason: :cold }
+  drying = make(damp(tomatoes(17.2)), cold)
+  expect drying.heat == Choice { level: 50, reason: :drying }
+  expect make(tomatoes(17.2), drying).heat == Choice { level: 40, reason: :cold }
+}
