@@ -1,4 +1,4 @@
-import test_tabs { BrowserTab, browser_only, css, open_tab }
+import test_tabs { BrowserTab, css, open_tab }
 import ../helpers { slide_to, start_override, text_of }
 import ../week { Week }
 
@@ -60,7 +60,6 @@ test "the alert lanes tell the gale from a bad sensor" {
 }
 
 test "pointing at a chart looks back, but never ahead" {
-  browser_only()
   tab = open_tab("/")
   tab.resize(1400, 1000)
   chart = css(".chart-temperature .plot")
