@@ -28,6 +28,7 @@ main, .bay-panel, .controls { display: grid; grid-template-columns: minmax(0, 1f
 .panel > header { display: flex; flex-wrap: wrap; align-items: center; justify-content: space-between; gap: 0.5rem; }
 .panel h2 { margin: 0; font-size: 1.2rem; }
 .panel p { margin: 0; }
+.full-width { grid-column: 1 / -1; }
 
 /* On a wide screen, the chosen bay's panel wraps around the picture. */
 @media (width >= 62rem) {

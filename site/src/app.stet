@@ -6,6 +6,7 @@ import ./views/ballot { Ballot }
 import ./views/bay_tabs { BayTabs }
 import ./views/charts { Charts }
 import ./views/devices { Devices }
+import ./views/logbook { Logbook }
 import ./views/override_form { OverrideForm }
 import ./views/scene { Scene }
 import ./views/timeline { Timeline }
@@ -23,6 +24,7 @@ view Page() {
         <div class="controls"><Devices bay={desk.chosen_bay}/><Ballot bay={desk.chosen_bay}/></div>
         <Charts/>
       </tabs.Panel>
+      <Logbook/>
     </main>
     if desk.overriding is some(device) { <OverrideForm device={device}/> }
     <toasts.ToastList/>

@@ -42,6 +42,17 @@ pub fn go_to(minute: Int) {
   if @week.is_over() { @is_playing = false }
 }
 
+pub fn go_to_next_alert() {
+  @is_playing = false
+  @week.go_to_next_alert()
+  alerts =
+    @week.entries_so_far().filter(entry => entry.minute == @week.now and entry.kind == :alert)
+  for alert in alerts {
+    @crop = alert.crop else @crop
+    toasts.show("{alert.place()}: {alert.text}", kind: :warning)
+  }
+}
+
 pub fn skip(minutes: Int) { go_to(@week.now + minutes) }
 pub fn play_or_pause() { @is_playing = not @is_playing and not @week.is_over() }
 pub fn set_speed(chosen: Speed) { @speed = chosen }

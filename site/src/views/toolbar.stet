@@ -24,6 +24,9 @@ pub view Toolbar() {
       </select>
       <button disabled={@is_over} on.click={desk.skip(1)}>"+1 min"</button>
       <button disabled={@is_over} on.click={desk.skip(clock.hour)}>"+1 h"</button>
+      <button disabled={@is_over} on.click={desk.go_to_next_alert()}>
+        <Icon name={icons.skip_forward}/>"Next alert"
+      </button>
     </div>
   </div>
 }

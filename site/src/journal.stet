@@ -1,0 +1,137 @@
+// What's worth writing down about a minute, found by comparing it with the one before.
+import ./clock { Minute }
+import ./control/crops { Crop }
+import ./control/equipment { Device }
+import ./explain
+import ./world/bay { Bay, Change }
+import ./world/climate { germination_minutes }
+import ./world/greenhouse { Event, Greenhouse, mishaps }
+
+pub table Kind | label: Str {
+  choice       | "Choice"
+  alert        | "Alert"
+  clear        | "All clear"
+  hardware     | "Hardware"
+  grower       | "You"
+}
+
+// An entry with no crop is about every bay.
+pub data Entry { minute: Minute, crop: Crop?, kind: Kind, text: Text }
+
+pub fn Entry.place(self) -> Str { @crop?.label else "All bays" }
+
+type Note = (Kind, Text)
+
+pub fn entries(before: Frozen<Greenhouse>?, now: Greenhouse, actions: [Event]) -> List<Entry> {
+  minute = now.minute
+  var found = changes(mishaps, minute, :hardware) + changes(actions, minute, :grower)
+  earlier = before else return found
+
+  if wind_note(earlier.value, now) is some((kind, text)) {
+    found.push(Entry { minute, crop: none, kind, text })
+  }
+
+  for crop in Crop.all {
+    for (kind, text) in bay_notes(earlier.bay(crop), now.bay(crop)) {
+      found.push(Entry { minute, crop, kind, text })
+    }
+  }
+
+  found
+}
+
+fn changes(events: [Event], minute: Minute, kind: Kind) -> List<Entry> {
+  events
+    .filter(event => event.minute == minute)
+    .map(event => Entry { minute, crop: event.crop, kind, text: change_text(event.change) })
+}
+
+fn change_text(change: Change) -> Text {
+  match change {
+    :override(device, override) =>
+      "{device.label} overridden to {override.level}% until {clock.stamp(override.until)}."
+    :release(device) => "The {device.name} override was canceled."
+    :jam => "The vent motor jammed."
+    :unjam => "The vent motor was serviced."
+    :freeze(sensor) => "Sensor {sensor.letter()} froze. The controller isn't told."
+    :drift(sensor) => "Sensor {sensor.letter()} began to drift. The controller isn't told."
+    :repair(sensor) => "Sensor {sensor.letter()} was serviced."
+  }
+}
+
+fn wind_note(before: Greenhouse, now: Greenhouse) -> Note? {
+  wind = now.outdoors.wind
+  match (before.outdoors.is_high_wind(), now.outdoors.is_high_wind()) {
+    (false, true) => (:alert, "The wind reached {wind} km/h, and every vent was latched shut.")
+    (true, false) => (:clear, "The wind fell to {wind} km/h, and the vents were unlatched.")
+    else => none
+  }
+}
+
+fn bay_notes(before: Bay, now: Bay) -> List<Note> {
+  var notes = vote_notes(before, now) + dew_notes(before, now)
+  for device in Device.all { notes.append(device_notes(before, now, device)) }
+  notes
+}
+
+fn vote_notes(before: Bay, now: Bay) -> List<Note> {
+  (was_out, is_out) = (before.decision.vote.left_out, now.decision.vote.left_out)
+  var notes = List<Note>()
+  if was_out == is_out { return notes }
+  if was_out is some(sensor) {
+    notes.push((:clear, "Sensor {sensor.letter()} counts again."))
+  }
+
+  if is_out is some(sensor) {
+    (odd, belief) = (now.reading(sensor), now.belief())
+    notes.push(
+      (
+        :alert,
+        "Sensor {sensor.letter()} was voted out. It read {odd.temperature} °C and {odd.humidity}%, "
+          + "against {belief.temperature} °C and {belief.humidity}%.",
+      )
+    )
+  }
+
+  notes
+}
+
+fn dew_notes(before: Bay, now: Bay) -> List<Note> {
+  var notes = List<Note>()
+  match (before.is_flagged(), now.is_flagged()) {
+    (false, true) => notes.push((:alert, "Flagged for condensation, so mist is locked off."))
+    (true, false) => notes.push((:clear, "The condensation flag cleared."))
+    else => {}
+  }
+
+  if now.truth.climate.wet_for == germination_minutes + 1 {
+    notes.push(
+      (
+        :alert,
+        "Leaves have been wet for {clock.duration_text(germination_minutes)}, and mold is growing.",
+      )
+    )
+  }
+
+  notes
+}
+
+// A device's level changes all the time, so only its starts and stops are noted.
+fn device_notes(before: Bay, now: Bay, device: Device) -> List<Note> {
+  var notes = List<Note>()
+  if before.override_of(device)?.until == now.truth.minute {
+    notes.push((:clear, "The {device.name} override reached its end."))
+  }
+
+  level = now.running.get(device)
+  if (level == 0) != (before.running.get(device) == 0) {
+    notes.push(
+      (
+        :choice,
+        "{device.label} {explain.level_text(device, level).lower_ascii()}. {explain.choice(now, device)}",
+      )
+    )
+  }
+
+  notes
+}

@@ -1,0 +1,1 @@
+.entry { white-space: normal; }

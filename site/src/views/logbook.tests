@@ -1,0 +1,49 @@
+import test_tabs { css, open_tab }
+import ../helpers { slide_to, start_override, text_of, time_shown }
+
+with test_tabs
+
+test "an override's start and end are written down, newest first" {
+  tab = open_tab("/")
+  start_override(tab, "shade", 20, 2)
+  slide_to(tab, :monday, 11, 2)
+  expect tab.texts(css(".journal td"))[..16] == [
+    "Mon 11:02",
+    "Tomatoes",
+    "Choice",
+    "Shade off. The sun is 597 W/m². Shade needs 500 W/m², and air above 26.0 °C.",
+    "Mon 11:02",
+    "Tomatoes",
+    "All clear",
+    "The shade override reached its end.",
+    "Mon 11:00",
+    "Tomatoes",
+    "Choice",
+    "Shade 20%. You set this until Mon 11:02. The controller would choose off.",
+    "Mon 11:00",
+    "Tomatoes",
+    "You",
+    "Shade overridden to 20% until Mon 11:02.",
+  ]
+}
+
+test "the journal never tells of the future" {
+  tab = open_tab("/")
+  slide_to(tab, :monday, 0, 0)
+  expect text_of(tab, ".entry") == "" and tab.is_visible("Nothing has happened yet.")
+}
+
+test "the next alert stops the clock, and turns to its bay" {
+  tab = open_tab("/")
+  tab.click("Play")
+  tab.click("Next alert")
+  expect time_shown(tab).starts_with("Tuesday 22:") and tab.is_visible("Play")
+  expect text_of(tab, "[role=tab][aria-selected=true] b") == "Cucumbers"
+  expect tab.has_text(css(".toast"), "Cucumbers: Sensor C was voted out.")
+  slide_to(tab, :thursday, 0, 0)
+  tab.click("Next alert")
+  expect tab.is_visible("All bays: The wind reached 40 km/h, and every vent was latched shut.")
+  slide_to(tab, :sunday, 23, 0)
+  tab.click("Next alert")
+  expect time_shown(tab) == "Sunday 23:59"
+}
