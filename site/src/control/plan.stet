@@ -67,12 +67,11 @@ fn Situation.heat(self, earlier: Reason) -> Choice {
 }
 
 fn Situation.vents(self, earlier: Reason) -> Choice {
-  limit = if earlier == :hot { @vent_until() } else { @vent_above() }
-  if @air.temperature > limit {
-    return Choice { level: ramp(@air.temperature - @vent_until(), 4.0), reason: :hot }
-  }
-
-  if @dew.risk == :dry { Choice {} } else { Choice { level: @drying_effort(8.0), reason: :drying } }
+  limit = if earlier == :idle { @vent_above() } else { @vent_until() }
+  cooling = if @air.temperature > limit { ramp(@air.temperature - @vent_until(), 4.0) } else { 0 }
+  drying = if @dew.risk == :dry { 0 } else { @drying_effort(8.0) }
+  if drying > cooling { return Choice { level: drying, reason: :drying } }
+  if cooling > 0 { Choice { level: cooling, reason: :hot } } else { Choice {} }
 }
 
 fn Situation.shade(self, earlier: Reason) -> Choice {

@@ -77,3 +77,8 @@ test "a bay that's both cold and damp is heated steadily, for whichever needs mo
   expect drying.heat == Choice { level: 50, reason: :drying }
   expect make(tomatoes(17.2), drying).heat == Choice { level: 40, reason: :cold }
 }
+
+test "a bay that's barely hot still gets all the vent that drying needs" {
+  venting = make(tomatoes(24.5), idle)
+  expect make(damp(tomatoes(22.7)), venting).vents == Choice { level: 25, reason: :drying }
+}
