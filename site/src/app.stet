@@ -9,6 +9,7 @@ import ./views/devices { Devices }
 import ./views/logbook { Logbook }
 import ./views/override_form { OverrideForm }
 import ./views/scene { Scene }
+import ./views/scorecard { Ending, Scorecard }
 import ./views/timeline { Timeline }
 import ./views/toolbar { Toolbar }
 
@@ -18,12 +19,14 @@ view Page() {
       <Toolbar/>
       <Timeline/>
     </header>
+    if desk.week.is_over() { <Ending/> }
     <main>
       <div class="house"><Scene/><BayTabs/></div>
       <tabs.Panel id="bays" class="bay-panel">
         <div class="controls"><Devices bay={desk.chosen_bay}/><Ballot bay={desk.chosen_bay}/></div>
         <Charts/>
       </tabs.Panel>
+      <Scorecard/>
       <Logbook/>
     </main>
     if desk.overriding is some(device) { <OverrideForm device={device}/> }
