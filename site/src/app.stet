@@ -1,4 +1,5 @@
 // Greenhouse Climate Desk. This file lays out the page, whose parts are in views/.
+import widgets/dialog
 import widgets/tabs
 import widgets/toasts
 import ./desk
@@ -10,11 +11,12 @@ import ./views/logbook { Logbook }
 import ./views/override_form { OverrideForm }
 import ./views/scene { Scene }
 import ./views/scorecard { Ending, Scorecard }
+import ./views/suggestions { Suggestions }
 import ./views/timeline { Timeline }
 import ./views/toolbar { Toolbar }
 
 view Page() {
-  <div class="desk">
+  <div id="desk" class="desk">
     <header class="top">
       <Toolbar/>
       <Timeline/>
@@ -23,13 +25,16 @@ view Page() {
     <main>
       <div class="house"><Scene/><BayTabs/></div>
       <tabs.Panel id="bays" class="bay-panel">
-        <div class="controls"><Devices bay={desk.chosen_bay}/><Ballot bay={desk.chosen_bay}/></div>
+        <div class="controls">
+          <Devices bay={desk.chosen_bay}/><Ballot bay={desk.chosen_bay}/><Suggestions/>
+        </div>
         <Charts/>
       </tabs.Panel>
       <Scorecard/>
       <Logbook/>
     </main>
     if desk.overriding is some(device) { <OverrideForm device={device}/> }
+    <dialog.ConfirmDialog/>
     <toasts.ToastList/>
   </div>
 }

@@ -1,8 +1,10 @@
 // The page's state, and all the ways to change it.
+import widgets/dialog
 import widgets/toasts
 import ./clock { Minute }
 import ./control/crops { Crop }
 import ./control/equipment { Device }
+import ./experiments { Experiment }
 import ./week { Week }
 import ./world/bay { Change }
 
@@ -71,3 +73,39 @@ pub fn act(change: Change) {
 
 pub fn open_override(device: Device) { @overriding = device }
 pub fn close_override() { @overriding = none }
+
+pub action start_over() {
+  skip if running
+
+  if await may_discard_changes() {
+    @week = Week(opening_minute, [])
+    @is_playing = false
+  }
+}
+
+pub action run(experiment: Experiment) {
+  skip if running
+
+  if not await may_discard_changes() { return }
+  @week = Week(experiment.minute, experiment.actions())
+  @crop = experiment.crop
+
+  // An experiment with no changes is a challenge, and waits for the grower's move.
+  @is_playing = not experiment.changes.is_empty()
+  Window.scroll_to("desk")
+}
+
+// An experiment's own changes are a click away, so they aren't worth asking about.
+fn may_discard_changes() -> Bool {
+  actions = copy @week.actions
+  if actions.is_empty() or experiments.all.any(experiment => experiment.actions() == actions) {
+    return true
+  }
+
+  await dialog.confirm(
+    "Start a fresh week?",
+    detail: "Your changes to this one will be lost.",
+    accept: "Start fresh",
+    decline: "Keep this week",
+  )
+}

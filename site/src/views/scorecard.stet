@@ -15,7 +15,7 @@ pub view Scorecard() {
     data_table.column("mist", "Mist used", numeric: true),
     data_table.column("worst_error", "Worst error in belief", numeric: true),
   ]
-  live table = data_table.table(@scores, row => row.bay, @columns, is_paged: false)
+  live table = data_table.table(@scores, row => row.bay, @columns)
 
   <section class="panel full-width scorecard">
     <h2>"How the crops have really fared"</h2>

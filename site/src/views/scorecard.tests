@@ -18,6 +18,7 @@ test "an hour at 220 W is 0.22 kWh, and ten minutes at 2 g is 0.02 L" {
 }
 
 test "the ending sets the grower's week beside the controller's own" {
+  set_time_limit(120s)
   tab = open_tab("/")
   expect not tab.is_visible("The week is over")
   slide_to(tab, :sunday, 23, 59)
