@@ -58,7 +58,8 @@ fn Situation.heat(self, earlier: Reason) -> Choice {
   warming = if @air.temperature < limit { ramp(@heat_until() - @air.temperature, 2.0) } else { 0 }
 
   // Warmth lifts the leaves away from the dew point, but isn't worth overheating the crop for.
-  if @dew.risk != :dry and @air.temperature < @vent_until() {
+  ceiling = if earlier == :idle { @vent_until() - 0.5 } else { @vent_until() }
+  if @dew.risk != :dry and @air.temperature < ceiling {
     drying = min(@drying_effort(4.0), ramp(@vent_until() - @air.temperature, 3.0))
     if drying > warming { return Choice { level: drying, reason: :drying } }
   }

@@ -82,3 +82,10 @@ test "a bay that's barely hot still gets all the vent that drying needs" {
   venting = make(tomatoes(24.5), idle)
   expect make(damp(tomatoes(22.7)), venting).vents == Choice { level: 25, reason: :drying }
 }
+
+test "drying heat runs up to 22.5 degrees, and starts again only under 22" {
+  drying = make(damp(tomatoes(21.9)), idle)
+  expect make(damp(tomatoes(22.4)), drying).heat == Choice { level: 5, reason: :drying }
+  expect make(damp(tomatoes(22.5)), drying).heat.level == 0
+  expect make(damp(tomatoes(22.0)), idle).heat.level == 0
+}
