@@ -1,5 +1,5 @@
-import test_tabs { open_tab, wait }
-import ./helpers { slide_to, text_of, time_shown }
+import test_tabs { css, open_tab, wait }
+import ./helpers { slide_to, start_override, text_of, time_shown }
 
 with test_tabs
 
@@ -30,4 +30,39 @@ test "the clock stops at the end of the week, and can be turned back" {
   slide_to(tab, :thursday, 0, 0)
   wait(1s)
   expect time_shown(tab) == "Thursday 00:00" and text_of(tab, ".today span") == "Gale"
+}
+
+test "a reload brings back the same week, with its later changes" {
+  tab = open_tab("/")
+  tab.click(css(".tab-lettuce"))
+  tab.click("Freeze sensor A")
+  start_override(tab, "heat", 40, 90)
+  slide_to(tab, :monday, 13, 0)
+  tab.click("Jam vent")
+  slide_to(tab, :monday, 12, 0)
+  before = tab.screen()
+  tab.reload()
+  expect tab.screen() == before and text_of(tab, ".override span") == "Override: 40%, 30 min left"
+  tab.click("+1 h")
+  expect tab.is_visible("Free vent")
+}
+
+test "a damaged save opens a fresh week" {
+  tab = open_tab("/")
+  for damaged in ["nonsense", `{"now": 99999}`] {
+    tab.store(:local, "greenhouse", damaged)
+    tab.reload()
+    expect time_shown(tab) == "Monday 11:00"
+  }
+}
+
+test "two tabs each play their own week, and the last to change is saved" {
+  (first, second) = (open_tab("/"), open_tab("/"))
+  first.click("Play")
+  second.click("Jam vent")
+  wait(1050ms)
+  first.click("Pause")
+  expect time_shown(first) == "Monday 12:00" and first.is_visible("Jam vent")
+  expect time_shown(second) == "Monday 11:00" and second.is_visible("Free vent")
+  expect time_shown(open_tab("/")) == "Monday 12:00"
 }

@@ -1,15 +1,14 @@
 // The page's state, and all the ways to change it.
+import storage
 import widgets/dialog
 import widgets/toasts
 import ./clock { Minute }
 import ./control/crops { Crop }
 import ./control/equipment { Device }
 import ./experiments { Experiment }
+import ./saved { Saved, opening_minute }
 import ./week { Week }
 import ./world/bay { Change }
-
-// By now there's something on the charts, and a frozen sensor has been voted out.
-const opening_minute: Minute = clock.at(:monday, 11)
 
 const tick = 100ms
 
@@ -19,10 +18,12 @@ pub table Speed | label: Str | minutes_a_tick: Int {
   fast          | "4 h/s"    | 24
 }
 
-pub var week = Week(opening_minute, [])
+live slot = storage.slot("greenhouse", Saved {})
+
+pub var week = Week(@slot.value.now, @slot.value.actions)
 pub var is_playing = false
 pub var speed = Speed.steady
-pub var crop = Crop.tomatoes
+pub var crop = @slot.value.crop
 
 // The clock waits while an override is being filled in, so that the end it states stays true.
 pub var overriding: Device? = none
@@ -37,6 +38,12 @@ task run_clock {
     await sleep(tick)
     skip(@speed.minutes_a_tick)
   }
+}
+
+task save {
+  restart on @week.now, @week.actions, @crop
+
+  @slot.set(Saved { now: @week.now, crop: @crop, actions: @week.actions })
 }
 
 pub fn go_to(minute: Int) {

@@ -1,0 +1,12 @@
+// What's kept across a reload. The week always plays out the same way, so the clock and the
+// grower's actions are enough to bring all of it back.
+import json { Json }
+import ./clock { Minute }
+import ./control/crops { Crop }
+import ./world/greenhouse { Event }
+
+// By now there's something on the charts, and a frozen sensor has been voted out.
+pub const opening_minute: Minute = clock.at(:monday, 11)
+
+pub data Saved { now: Minute = opening_minute, crop: Crop = :tomatoes, actions: List<Event> = [] }
+pub Saved is Json
