@@ -16,19 +16,30 @@ html, body { background: var(--page); }
 .desk { max-width: 92rem; margin: 0 auto; padding: 0 clamp(0.6rem, 2vw, 1.5rem) 2rem; }
 .top { display: grid; gap: 0.6rem; padding: 0.75rem 0; background: var(--page); }
 
-@media (width >= 62rem) and (height >= 36rem) {
-  html { scroll-padding-top: 8rem; }
+@media (height >= 36rem) {
+  html { scroll-padding-top: 11rem; }
   .top { position: sticky; top: 0; z-index: 5; }
+}
+
+/* On a phone the title scrolls away, and the clock stays. */
+@media (width < 40rem) {
+  .top { top: -3.6rem; }
 }
 
 main, .bay-panel, .controls { display: grid; grid-template-columns: minmax(0, 1fr); gap: 1rem; }
 .bay-panel { margin: 0; padding: 0; }
 
-.panel { display: grid; grid-template-columns: minmax(0, 1fr); align-content: start; gap: 0.6rem; padding: 0.9rem 1rem; border: 1px solid var(--border); border-radius: 12px; background: var(--card); }
+.panel { display: grid; grid-template-columns: minmax(0, 1fr); align-content: start; gap: 0.6rem; padding: 0.9rem 1rem; border: 1px solid var(--border); border-radius: 12px; background: var(--card); --background: var(--card); }
 .panel > header { display: flex; flex-wrap: wrap; align-items: center; justify-content: space-between; gap: 0.5rem; }
 .panel h2 { margin: 0; font-size: 1.2rem; }
 .panel p { margin: 0; }
 .full-width { grid-column: 1 / -1; }
+
+/* In one column, the charts come before the things to try. */
+@media (width < 62rem) {
+  .controls { display: contents; }
+  .controls > :last-child { order: 1; }
+}
 
 /* On a wide screen, the chosen bay's panel wraps around the picture. */
 @media (width >= 62rem) {

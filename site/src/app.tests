@@ -66,3 +66,16 @@ test "two tabs each play their own week, and the last to change is saved" {
   expect time_shown(second) == "Monday 11:00" and second.is_visible("Free vent")
   expect time_shown(open_tab("/")) == "Monday 12:00"
 }
+
+test "the page fits a phone, a tablet and a small laptop" {
+  tab = open_tab("/")
+  for width in [360, 768, 1024] {
+    tab.resize(width, 800)
+    expect not tab.overflows_horizontally(css("html"))
+  }
+}
+
+test "clicking about at random breaks nothing" {
+  set_time_limit(120s)
+  open_tab("/").run_random_steps(60)
+}

@@ -3,6 +3,7 @@
 .bay-tabs :global([aria-selected="true"]) { background: var(--selected); }
 .summary { display: grid; gap: 0.2rem; justify-items: center; color: var(--foreground); }
 .belief { font-size: 1.1rem; font-weight: 450; font-variant-numeric: tabular-nums; }
+.actual { margin-top: -0.2rem; color: var(--muted-foreground); font-weight: 400; font-variant-numeric: tabular-nums; }
 .badges { display: flex; flex-wrap: wrap; justify-content: center; gap: 0.25rem; }
 
 @media (width < 44rem) {

@@ -1,9 +1,10 @@
-// A tab under each bay, with what the controller believes about it.
+// A tab under each bay, with what the controller believes about it, and the truth.
 import widgets/tabs
 import ../control/crops { Crop }
 import ../control/dew { Risk }
 import ../control/equipment { Device }
 import ../desk
+import ../units { tenths }
 import ../world/bay { Bay }
 
 pub view BayTabs() {
@@ -20,9 +21,14 @@ pub view BayTabs() {
 }
 
 view Summary(bay: Bay) {
+  live climate = bay.truth.climate
+
   <span class="summary tab-{bay.crop().name}">
     <b>{bay.crop().label}</b>
     <span class="belief">"{bay.belief().temperature} °C · {bay.belief().humidity}%"</span>
+    <small class="actual">
+      "truly {tenths(@climate.temperature)} °C · {tenths(@climate.humidity())}%"
+    </small>
     <span class="badges">
       <RiskBadge risk={bay.decision.situation.dew.risk}/>
       if bay.decision.vote.left_out is some(sensor) {

@@ -43,3 +43,11 @@ path { vector-effect: non-scaling-stroke; fill: var(--tone); }
 @media (width >= 62rem) {
   .charts { grid-area: 2 / 1; }
 }
+
+@media (width < 75rem) {
+  .inspected { width: 100%; }
+}
+
+@media (width < 30rem) {
+  figcaption b { width: 100%; }
+}

@@ -12,11 +12,14 @@ test "each bay's tab and picture show that bay" {
     slide_to(tab, day, hours, 0)
     for crop in Crop.all {
       bay = week.at(clock.at(day, hours)).bay(crop)
-      (running, picture) = (bay.running, ".bay-{crop.name}")
+      (running, air, picture) = (bay.running, bay.truth.climate, ".bay-{crop.name}")
       expect text_of(tab, ".tab-{crop.name} .belief")
         == "{bay.belief().temperature} °C · {bay.belief().humidity}%"
       expect tab.attribute(css("{picture} .vent"), "transform")
         == "rotate({-(running.vents / 2)} 120 80)"
+      expect text_of(tab, ".tab-{crop.name} .actual")
+        == "truly {air.temperature.to_fixed(1)} °C · {air.humidity().to_fixed(1)}%"
+      expect tab.attribute(css("{picture} .screen"), "width") == "{F64(running.shade) * 2.3}"
       expect tab.count(css("{picture} .mist")) == Int(running.mist > 0)
       expect tab.count(css("{picture} .warmth")) == Int(running.heat > 0)
       expect tab.count(css("{picture} .flag")) == Int(bay.is_flagged())

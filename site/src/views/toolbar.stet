@@ -7,7 +7,10 @@ pub view Toolbar() {
   live is_over = desk.week.is_over()
 
   <div class="toolbar">
-    <h1><Icon name={icons.sprout}/>"Greenhouse Climate Desk"</h1>
+    <hgroup>
+      <h1><Icon name={icons.sprout}/>"Greenhouse Climate Desk"</h1>
+      <p>"Play a spring week, see why the controller acts, and meddle."</p>
+    </hgroup>
     <p class="clock" role="timer">
       "{clock.day_of(desk.week.now).label} {clock.time_text(desk.week.now)}"
     </p>
@@ -25,7 +28,7 @@ pub view Toolbar() {
       <button disabled={@is_over} on.click={desk.skip(1)}>"+1 min"</button>
       <button disabled={@is_over} on.click={desk.skip(clock.hour)}>"+1 h"</button>
       <button disabled={@is_over} on.click={desk.go_to_next_alert()}>
-        <Icon name={icons.skip_forward}/>"Next alert"
+        <Icon class="wide-only" name={icons.skip_forward}/>"Next alert"
       </button>
     </div>
   </div>
