@@ -6,7 +6,7 @@ import ./world/greenhouse { Greenhouse, mishaps }
 
 pub data Score {
   bay: Text,
-  comfort: Int,
+  comfort: F64,
   wet_minutes: Int,
   mold: F64,
   heat: F64,
@@ -37,7 +37,7 @@ pub data Overall { comfort: F64, mold: F64, heat: F64 }
 pub fn overall(scores: [Score]) -> Overall {
   bays = F64(scores.size)
   Overall {
-    comfort: F64(scores.sum(score => score.comfort)) / bays,
+    comfort: scores.sum(score => score.comfort) / bays,
     mold: scores.sum(score => score.mold) / bays,
     heat: scores.sum(score => score.heat) / bays,
   }
@@ -53,7 +53,7 @@ pub fn hands_off() -> Overall {
 test "the overall score is the bays' average" {
   first = Score {
     bay: "",
-    comfort: 90,
+    comfort: 90.0,
     wet_minutes: 7,
     mold: 1.0,
     heat: 4.0,
@@ -61,6 +61,6 @@ test "the overall score is the bays' average" {
     worst_error: 0.0,
   }
 
-  second = Score { ..first, comfort: 95, mold: 2.0, heat: 6.0 }
+  second = Score { ..first, comfort: 95.0, mold: 2.0, heat: 6.0 }
   expect overall([first, second]) == Overall { comfort: 92.5, mold: 1.5, heat: 5.0 }
 }

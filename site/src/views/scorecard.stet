@@ -22,7 +22,7 @@ pub view Scorecard() {
     <data_table.Table table={@table} label="Results by bay">
       view cell(row, field) {
         match field {
-          "comfort" => "{row.comfort}%"
+          "comfort" => "{row.comfort.to_fixed(1)}%"
           "wet_minutes" => "{clock.duration_text(row.wet_minutes)}"
           "mold" => <span class.danger={row.mold > 0.0}>"{row.mold.to_fixed(1)}%"</span>
           "heat" => "{row.heat.to_fixed(2)} kWh/m²"

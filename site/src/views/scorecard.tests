@@ -14,7 +14,7 @@ test "an hour at 220 W is 0.22 kWh, and ten minutes at 2 g is 0.02 L" {
   start_override(tab, "mist", 50, 10)
   slide_to(tab, :monday, 1, 0)
   expect tab.texts(css(".scorecard td"))[7..13]
-    == ["Tomatoes", "100%", "0 min", "0.0%", "0.22 kWh/m²", "0.02 L/m²"]
+    == ["Tomatoes", "100.0%", "0 min", "0.0%", "0.22 kWh/m²", "0.02 L/m²"]
 }
 
 test "the ending sets the grower's week beside the controller's own" {

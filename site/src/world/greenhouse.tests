@@ -14,7 +14,7 @@ test "left alone, the controller drops each faulty sensor and no other, and is n
 
   expect dropped == [(:tomatoes, :b), (:cucumbers, :c), (:lettuce, :a)]
   for crop in Crop.all {
-    expect house.tally(crop).worst_error < 0.5 and house.tally(crop).comfort_percent() >= 90
+    expect house.tally(crop).worst_error < 0.5 and house.tally(crop).comfort_percent() >= 90.0
   }
 }
 

@@ -26,9 +26,8 @@ pub fn Tally.plus(self, bay: Bay) -> Tally {
   }
 }
 
-// This is rounded down, so that 100% means every minute.
-pub fn Tally.comfort_percent(self) -> Int {
-  if @minutes == 0 { 100 } else { 100 * @comfortable_minutes / @minutes }
+pub fn Tally.comfort_percent(self) -> F64 {
+  if @minutes == 0 { 100.0 } else { 100.0 * F64(@comfortable_minutes) / F64(@minutes) }
 }
 
 // Both of these are for one square meter of floor.

@@ -28,6 +28,6 @@ test "half an hour cold, wet and misled, and then an hour of half heat and full 
 
   for _ in 0..60 { tally = tally.plus(tomatoes(Climate(20.0, 60.0), busy)) }
 
-  expect (tally.comfort_percent(), tally.wet_minutes, tally.worst_error) == (66, 30, 8.0)
+  expect (tally.comfort_percent(), tally.wet_minutes, tally.worst_error) == (200.0 / 3.0, 30, 8.0)
   expect tally.heat_kwh() == 0.11 and tally.mist_liters() == 0.24
 }
