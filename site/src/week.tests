@@ -1,5 +1,6 @@
 import ./control/equipment { Device }
 import ./control/overrides { Override }
+import ./control/voting { Reading, Sensor }
 import ./units { Percent }
 
 type Early = Int where 0 <= it <= 90
@@ -59,4 +60,68 @@ test "heating one bay warms the next more than the far one" {
       - plain.at(2).bay(crop).truth.climate.temperature
   )
   expect gains[0] > gains[1] > 0.0 and gains[3] == 0.0
+}
+
+// The rest of this file checks the brief's rules from the outside, with its own arithmetic.
+
+type MinuteOfDay = Int where 0 <= it < 1440
+
+type Meddling =
+  | override(Device, Percent, length: MinuteOfDay)
+  | jam
+  | freeze(Sensor)
+  | drift(Sensor)
+
+fn are_close(a: Reading, b: Reading) -> Bool {
+  (a.temperature - b.temperature).abs() <= 1.5 and (a.humidity - b.humidity).abs() <= 6.0
+}
+
+test "no meddling on the day of the gale breaks a rule" (
+  crop: Crop,
+  plan: List<(MinuteOfDay, Meddling)>,
+) {
+  set_time_limit(120s)
+  var week = Week(clock.at(:thursday, 0), []), ordered = Map<Device, Override>()
+  for minute in 0..1440 {
+    for (_, meddling) in plan.filter(step => step.0 == minute) {
+      change = change_for(meddling, week.now)
+      if change is :override(device, override) { ordered[device] = override }
+      week.act(crop, change)
+    }
+
+    expect_rules_kept(week.at(week.now).value, crop, ordered)
+    week.go_to(week.now + 1)
+  }
+}
+
+table change_for(meddling: Meddling, now: Int) -> Change {
+  :override(device, level, length) | _ => :override(device, Override { level, until: now + length })
+  :jam                             | _ => :jam
+  :freeze(sensor)                  | _ => :freeze(sensor)
+  :drift(sensor)                   | _ => :drift(sensor)
+}
+
+fn expect_rules_kept(house: Greenhouse, crop: Crop, ordered: Map<Device, Override>) {
+  bay = house.bay(crop)
+  for i, sensor in Sensor.all {
+    odd = bay.reading(sensor)
+    (left, right) = (bay.reading(Sensor.all[(i + 1) % 3]), bay.reading(Sensor.all[(i + 2) % 3]))
+    if are_close(left, right) and not are_close(odd, left) and not are_close(odd, right) {
+      expect (bay.belief().temperature * 2 - left.temperature - right.temperature).abs() <= 0.1
+      expect (bay.belief().humidity * 2 - left.humidity - right.humidity).abs() <= 0.1
+    }
+  }
+
+  for device in Device.all {
+    level = bay.running.get(device)
+    if (device == :mist and bay.is_flagged()) or (device == :vents and house.outdoors.wind >= 40) {
+      expect level == 0
+    } else if device == :vents and bay.setup.jammed_at is some(stuck) {
+      expect level == stuck
+    } else if ordered.get(device) is some(override) and house.minute < override.until {
+      expect level == override.level
+    } else {
+      expect level == bay.decision.wanted.get(device).level
+    }
+  }
 }

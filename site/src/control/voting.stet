@@ -48,6 +48,13 @@ fn Readings.agree(self, one: Sensor, other: Sensor) -> Bool {
 
 // Whether this sensor disagrees with both of its neighbors, while they agree with each other.
 pub fn Readings.outvote(self, sensor: Sensor) -> Bool {
+  // Two different sensors agree just when neither of them is this one.
+  claim result == every one: Sensor {
+    every other: Sensor {
+      one == other or @agree(one, other) == (one != sensor and other != sensor)
+    }
+  }
+
   (left, right) = sensor.neighbors()
   @agree(left, right) and not @agree(sensor, left) and not @agree(sensor, right)
 }

@@ -1,4 +1,4 @@
-import test_tabs { css, open_tab }
+import test_tabs { css, open_tab, wait }
 import ../helpers { slide_to, start_override, text_of, time_shown }
 
 with test_tabs
@@ -46,4 +46,12 @@ test "the next alert stops the clock, and turns to its bay" {
   slide_to(tab, :sunday, 23, 0)
   tab.click("Next alert")
   expect time_shown(tab) == "Sunday 23:59"
+}
+
+test "the journal can be searched" {
+  tab = open_tab("/")
+  tab.type(css(".journal input[type=search]"), "voted")
+  wait(1s)
+  expect text_of(tab, ".entry")
+    == "Sensor B was voted out. It read 17.4 °C and 79.6%, against 19.0 °C and 80.8%."
 }
