@@ -1,11 +1,35 @@
-.charts { --gutter: 5.2rem; --truth: light-dark(#7cc79a, #357f57); --sensor: light-dark(#d08a12, #e0ac4c); font-variant-numeric: tabular-nums; }
+.charts {
+  --gutter: 5.2rem;
+  --truth: light-dark(#7cc79a, #357f57);
+  --sensor: light-dark(#d08a12, #e0ac4c);
+  font-variant-numeric: tabular-nums;
+}
+
 .chart, .lane { display: grid; grid-template-columns: var(--gutter) minmax(0, 1fr); margin: 0; }
 .chart { grid-template-rows: auto 6rem; row-gap: 0.5rem; margin-bottom: 0.3rem; }
 
-.legend, figcaption { display: flex; flex-wrap: wrap; gap: 0 1rem; color: var(--muted-foreground); font-size: 0.82rem; }
+.legend, figcaption {
+  display: flex;
+  flex-wrap: wrap;
+  gap: 0 1rem;
+  color: var(--muted-foreground);
+  font-size: 0.82rem;
+}
+
 figcaption { grid-column: 1 / -1; margin: 0; color: var(--foreground); }
 figcaption b, .inspected { margin-right: auto; }
-.key::before { content: ""; display: inline-block; width: 1rem; height: 2px; margin-right: 0.35rem; border-radius: 2px; vertical-align: middle; background: var(--tone); }
+
+.key::before {
+  content: "";
+  display: inline-block;
+  width: 1rem;
+  height: 2px;
+  margin-right: 0.35rem;
+  border-radius: 2px;
+  vertical-align: middle;
+  background: var(--tone);
+}
+
 .key.truth::before { height: 6px; }
 .key.comfort::before, .key.hazard::before { height: 0.7rem; }
 
@@ -20,13 +44,27 @@ path { vector-effect: non-scaling-stroke; fill: var(--tone); }
 .grid { stroke: var(--border); }
 .cursor { stroke: var(--muted-foreground); }
 
-.values, .times { position: relative; color: var(--muted-foreground); font-size: 0.72rem; line-height: 1; }
+.values, .times {
+  position: relative;
+  color: var(--muted-foreground);
+  font-size: 0.72rem;
+  line-height: 1;
+}
+
 .values span { position: absolute; right: 0.5rem; translate: 0 -50%; }
 .times { height: 0.75rem; margin-left: var(--gutter); }
 .times span { position: absolute; translate: -50% 0; }
 
 .lanes { display: grid; gap: 3px; }
-.lane { grid-template-rows: 1.4rem; align-items: center; color: var(--muted-foreground); font-size: 0.72rem; line-height: 1; }
+
+.lane {
+  grid-template-rows: 1.4rem;
+  align-items: center;
+  color: var(--muted-foreground);
+  font-size: 0.72rem;
+  line-height: 1;
+}
+
 .lane.thin { grid-template-rows: 0.8rem; }
 .lane > span { display: flex; justify-content: space-between; padding-right: 0.5rem; }
 .lane b, .lane .on { color: var(--tone); font-weight: 650; }

@@ -1,13 +1,29 @@
 .scene { overflow: hidden; border-radius: 12px 12px 0 0; background: #1c3327; }
 .picture { display: block; width: 100%; }
 
-.station { display: flex; flex-wrap: wrap; gap: 0.1rem 1.4rem; margin: 0; padding: 0.45rem 1rem; list-style: none; color: #e6f1e8; font-variant-numeric: tabular-nums; }
+.station {
+  display: flex;
+  flex-wrap: wrap;
+  gap: 0.1rem 1.4rem;
+  margin: 0;
+  padding: 0.45rem 1rem;
+  list-style: none;
+  color: #e6f1e8;
+  font-variant-numeric: tabular-nums;
+}
+
 .station li { display: flex; align-items: center; gap: 0.35rem; margin: 0; }
 .high-wind { color: #ffd166; font-weight: 650; }
 
 .bay { cursor: pointer; }
 .glass { fill: white; }
-.panes, .frame, .vent, .pipe, .shimmer, .mist { fill: none; stroke-linecap: round; stroke-linejoin: round; }
+
+.panes, .frame, .vent, .pipe, .shimmer, .mist {
+  fill: none;
+  stroke-linecap: round;
+  stroke-linejoin: round;
+}
+
 .panes { stroke: white; opacity: 0.4; }
 .frame { stroke: #f6f9f6; stroke-width: 4; }
 .footing { stroke: #8c8578; stroke-width: 6; }

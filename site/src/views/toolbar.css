@@ -1,5 +1,14 @@
 .toolbar { display: flex; flex-wrap: wrap; align-items: center; gap: 0.5rem 1.25rem; }
-h1 { display: flex; align-items: center; gap: 0.5rem; margin: 0; font-size: 1.3rem; color: var(--primary-text); }
+
+h1 {
+  display: flex;
+  align-items: center;
+  gap: 0.5rem;
+  margin: 0;
+  font-size: 1.3rem;
+  color: var(--primary-text);
+}
+
 hgroup { display: block; margin-right: auto; }
 hgroup p { margin: 0; color: var(--muted-foreground); font-size: 0.78rem; }
 .clock { margin: 0; font-size: 1.3rem; font-weight: 650; font-variant-numeric: tabular-nums; }
