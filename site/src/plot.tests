@@ -33,3 +33,9 @@ test "an axis grows to fit, and keeps its labels few" {
   wide = Line { source: :truth, points: [(0, -0.2), (1, 61.0)] }
   expect Axis(:temperature, [wide]).ticks() == [-15, 0, 15, 30, 45, 60, 75]
 }
+
+test "an axis has its highest label at the top" {
+  axis = Axis(:margin, [])
+  expect axis.ticks().map(value => (value, axis.percent_down(value)))
+    == [(0, 100.0), (5, 50.0), (10, 0.0)]
+}

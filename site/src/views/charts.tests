@@ -71,3 +71,15 @@ test "pointing at a chart looks back, but never ahead" {
   tab.hover("Play")
   expect text_of(tab, ".inspected b") == "Mon 11:00"
 }
+
+test "each sensor has its own line, over the crop's range and the flag zone" {
+  tab = open_tab("/")
+  for i, humidity in ["54.80", "79.60", "54.10"] {
+    // Only the truth, the belief and the cursor are drawn after the sensors.
+    line = ".chart-humidity .line.sensor:nth-last-child({6 - i})"
+    expect path_of(tab, line).ends_with("L660 {humidity}")
+  }
+
+  expect path_of(tab, "path.comfort") == "M0 16h1440V27H0Z"
+  expect path_of(tab, "path.hazard") == "M0 0h1440V1H0Z"
+}
