@@ -28,6 +28,9 @@ pub type Greenhouse {
   bays: List<Bay>,
   tallies: List<Tally>,
 }
+  // There are four bays, one for each crop, from west to east.
+  claim @bays.size == 4 and @tallies.size == 4
+  claim every place, bay in @bays { Int(bay.truth.crop) == place }
   // Every bay goes by the clock and the wind that the page shows.
   claim every bay in @bays {
     bay.truth.minute == @minute and bay.truth.outdoors == @outdoors
@@ -65,7 +68,13 @@ pub fn Greenhouse.next(self, events: [Event]) -> Greenhouse {
   Greenhouse { minute, outdoors, bays, tallies }
 }
 
-pub fn Greenhouse.bay(self, crop: Crop) -> read Bay { @bays[Int(crop)] }
+pub fn Greenhouse.bay(self, crop: Crop) -> read Bay {
+  claim never panics
+  claim result.truth.crop == crop
+
+  @bays[Int(crop)]
+}
+
 pub fn Greenhouse.tally(self, crop: Crop) -> Tally { @tallies[Int(crop)] }
 
 fn Greenhouse.climates_beside(self, crop: Crop) -> List<Climate> {

@@ -27,3 +27,14 @@ test "left alone, no leaf is ever wet in a bay that isn't flagged" {
 
   expect house.tally(:lettuce).wet_minutes > 0
 }
+
+test "each bay shares its air with the bays beside it, and the two ends don't meet" {
+  // After a minute, no two bays are alike.
+  house = Greenhouse([]).next([])
+  air = Crop.all.map(crop => house.bay(crop).truth.climate)
+  expect air.all(one => air.count(other => other == one) == 1)
+  expect house.climates_beside(:seedlings) == [air[1]]
+  expect house.climates_beside(:tomatoes) == [air[0], air[2]]
+  expect house.climates_beside(:cucumbers) == [air[1], air[3]]
+  expect house.climates_beside(:lettuce) == [air[2]]
+}
