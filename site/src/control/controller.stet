@@ -37,14 +37,37 @@ pub type Decision {
   claim every sensor: Sensor {
     if @inputs.readings.outvote(sensor) { @vote.left_out == sensor }
   }
+  // The air that the controller goes by is the vote's belief, in the bay's own crop and weather.
+  claim @situation.air == @vote.belief(@inputs.readings)
+  claim @situation.is_split == @vote.is_split(@inputs.readings)
+  claim @situation.crop == @inputs.crop and @situation.outdoors == @inputs.outdoors
+  // While two sensors agree, the third can't drag that air far outside them.
+  claim every one: Sensor {
+    every other: Sensor {
+      if one != other and @inputs.readings.agree(one, other) {
+        @situation.air.is_about_between(@inputs.readings.from(one), @inputs.readings.from(other))
+      }
+    }
+  }
+  // The controller adds no water on a guess.
+  claim if @situation.is_split { @wanted.mist.level == 0 }
   // Mist is off in a flagged bay, and so is off whenever the leaves seem to be near the dew point.
   claim if @situation.dew.risk == :flagged { @orders.mist.level == 0 }
   claim if @situation.dew.leaf - @situation.dew.dew_point <= 1.0 { @orders.mist.level == 0 }
   // High wind closes the vents, whatever the overrides say.
   claim if @inputs.outdoors.wind >= 40 { @orders.vents.level == 0 }
 
+// The vote, the dew watch and the plan each carry on from this memory, and the last two go by the
+// air that the vote believes.
+pub spec fn Decision.follows(self, memory: Memory) -> Bool {
+  @vote == memory.vote.next(@inputs.readings)
+    and @situation.dew == dew.watch(memory.risk, @situation.air, @inputs.outdoors, memory.shade)
+    and @wanted == plan.make(@situation, memory.wanted)
+}
+
 pub fn decide(inputs: Inputs, memory: Memory) -> Decision {
   claim result.inputs == inputs
+  claim result.follows(memory)
 
   // Unless its device is locked, an override is obeyed before its stated minute, and never after.
   claim every device: Device {
@@ -86,6 +109,9 @@ fn Inputs.override_or(self, device: Device, wanted: Choice) -> Choice {
 }
 
 pub fn Decision.memory(self) -> Memory {
+  claim result.vote == @vote and result.risk == @situation.dew.risk
+  claim result.wanted == @wanted and result.shade == @orders.shade.level
+
   Memory { vote: @vote, risk: @situation.dew.risk, wanted: @wanted, shade: @orders.shade.level }
 }
 
@@ -105,6 +131,26 @@ pub proof fn outvoted_reading_changes_nothing(
   claim if decide(inputs, memory) returns first {
     if decide(Inputs { ..inputs, readings: other }, memory) returns second {
       first.orders == second.orders and first.memory() == second.memory()
+    }
+  }
+}
+
+// Nor has a sensor that's still on probation, though it may no longer be outvoted.
+pub proof fn left_out_reading_changes_no_order(
+  inputs: Inputs,
+  other: Readings,
+  odd: Sensor,
+  memory: Memory,
+) {
+  require every sensor: Sensor {
+    sensor == odd or other.from(sensor) == inputs.readings.from(sensor)
+  }
+
+  claim if decide(inputs, memory) returns first {
+    if decide(Inputs { ..inputs, readings: other }, memory) returns second {
+      if first.vote.left_out == odd and second.vote.left_out == odd {
+        first.situation == second.situation and first.orders == second.orders
+      }
     }
   }
 }

@@ -36,7 +36,7 @@ pub fn Readings.from(self, sensor: Sensor) -> Reading {
   }
 }
 
-fn Readings.agree(self, one: Sensor, other: Sensor) -> Bool {
+pub fn Readings.agree(self, one: Sensor, other: Sensor) -> Bool {
   claim result
     == (-1.5 <= @from(one).temperature - @from(other).temperature <= 1.5
       and -6.0 <= @from(one).humidity - @from(other).humidity <= 6.0)
@@ -59,7 +59,17 @@ pub fn Readings.outvote(self, sensor: Sensor) -> Bool {
   @agree(left, right) and not @agree(sensor, left) and not @agree(sensor, right)
 }
 
-fn Readings.are_unanimous(self) -> Bool { @agree(:a, :b) and @agree(:a, :c) and @agree(:b, :c) }
+pub spec fn Readings.has_loser(self) -> Bool {
+  any sensor: Sensor { @outvote(sensor) }
+}
+
+pub fn Readings.are_unanimous(self) -> Bool {
+  claim result == every one: Sensor {
+    every other: Sensor { @agree(one, other) }
+  }
+
+  @agree(:a, :b) and @agree(:a, :c) and @agree(:b, :c)
+}
 
 pub data Vote { left_out: Sensor? = none, minutes_agreeing: Int = 0 }
   where 0 <= minutes_agreeing < probation_minutes
@@ -74,6 +84,17 @@ pub fn Vote.next(self, readings: Readings) -> Vote {
   claim if result.left_out is some(sensor) { readings.outvote(sensor) or @left_out == sensor }
   claim if @left_out is not none and result.left_out is none {
     readings.are_unanimous() and @minutes_agreeing == 59
+  }
+
+  // Probation counts the minutes in a row that all three agree, and ends at the sixtieth.
+  claim if @left_out is not none and not readings.has_loser() {
+    if not readings.are_unanimous() {
+      result.left_out == @left_out and result.minutes_agreeing == 0
+    } else if @minutes_agreeing < 59 {
+      result.left_out == @left_out and result.minutes_agreeing == @minutes_agreeing + 1
+    } else {
+      result.left_out is none
+    }
   }
 
   for sensor in Sensor.all {
@@ -101,6 +122,12 @@ pub fn Vote.belief(self, readings: Readings) -> Reading {
 
 // Whether no two of the sensors that count agree, so that the belief is only a guess.
 pub fn Vote.is_split(self, readings: Readings) -> Bool {
+  claim result == every one: Sensor {
+    every other: Sensor {
+      one == other or @left_out == one or @left_out == other or not readings.agree(one, other)
+    }
+  }
+
   if @left_out is some(sensor) {
     (left, right) = sensor.neighbors()
     return not readings.agree(left, right)
@@ -120,6 +147,14 @@ fn halfway(a: Tenths, b: Tenths) -> Tenths { Tenths.units((a.units + b.units) / 
 
 fn median(a: Tenths, b: Tenths, c: Tenths) -> Tenths { max(min(a, b), min(max(a, b), c)) }
 
+// Whether this is no more than 0.8 °C and 3 points of humidity outside the other two.
+pub spec fn Reading.is_about_between(self, left: Reading, right: Reading) -> Bool {
+  @temperature >= min(left.temperature, right.temperature) - 0.8
+    and @temperature <= max(left.temperature, right.temperature) + 0.8
+    and @humidity >= min(left.humidity, right.humidity) - 3.0
+    and @humidity <= max(left.humidity, right.humidity) + 3.0
+}
+
 // While two sensors agree, the third can't drag the belief more than half a tolerance outside
 // them, whatever it says and however the earlier votes went.
 pub proof fn one_bad_sensor_cannot_mislead(earlier: Vote, readings: Readings, bad: Sensor) {
@@ -129,8 +164,5 @@ pub proof fn one_bad_sensor_cannot_mislead(earlier: Vote, readings: Readings, ba
 
   require readings.agree(bad.neighbors().0, bad.neighbors().1)
 
-  claim belief.temperature >= min(left.temperature, right.temperature) - 0.8
-  claim belief.temperature <= max(left.temperature, right.temperature) + 0.8
-  claim belief.humidity >= min(left.humidity, right.humidity) - 3.0
-  claim belief.humidity <= max(left.humidity, right.humidity) + 3.0
+  claim belief.is_about_between(left, right)
 }
