@@ -20,6 +20,14 @@ pub type Change =
   | drift(Sensor)
   | repair(Sensor)
 
+// Whether this starts, replaces or cancels the device's override.
+pub spec fn Change.is_for(self, device: Device) -> Bool {
+  match self {
+    :override(changed, _) | :release(changed) => changed == device
+    else => false
+  }
+}
+
 // What the changes so far add up to.
 pub data Setup {
   overrides: Overrides = no_overrides,
@@ -36,14 +44,17 @@ pub type Bay {
   pub readonly decision: Decision,
   pub readonly running: Levels,
 }
-  // The controller was told the right time, weather and overrides.
+  // The controller was told the right time, weather, overrides and crop, and what the sensors read.
   claim @decision.inputs.minute == @truth.minute and @decision.inputs.outdoors == @truth.outdoors
-  claim @decision.inputs.overrides == @setup.overrides
-  // The equipment does as it's ordered, apart from a jammed vent.
+  claim @decision.inputs.overrides == @setup.overrides and @decision.inputs.crop == @truth.crop
+  claim @decision.inputs.readings
+    == sensors.read_all(@setup.sensors, @truth.climate, @truth.crop, @truth.minute)
+  // The equipment does as it's ordered, apart from a jammed vent, which is where it stuck.
   claim every device: Device {
     @running.get(device) == @decision.orders.get(device).level
       or (device == :vents and @setup.jammed_at is not none)
   }
+  claim if @setup.jammed_at is some(level) { @running.vents == level }
   // Both locks hold for the equipment itself, even when a vent is jammed.
   claim if @decision.situation.dew.risk == :flagged { @running.mist == 0 }
   claim if @truth.outdoors.wind >= 40 { @running.vents == 0 }
@@ -53,16 +64,55 @@ pub type Bay {
 pub fn Bay.new(truth: Truth, setup: Setup, memory: Memory, changes: [Change]) -> Bay {
   claim identical(result.truth, truth)
 
-  // Nothing but a change alters an override, so none is cut short or extended.
-  claim if changes.is_empty() { result.setup.overrides == setup.overrides }
+  // However many changes there are, the controller moves on by just one minute.
+  claim identical(result.decision, controller.decide(result.decision.inputs, memory))
+
+  // Nothing but a change to its own device alters an override, so none is cut short or extended.
+  claim every device: Device {
+    result.setup.overrides.get(device) == setup.override_after(changes, device)
+  }
+
+  // A vent is jammed from a jam until it's freed, and until then only high wind moves it.
+  claim result.is_jammed() == setup.is_jammed_after(changes)
+  claim if setup.jammed_at is some(level) and not changes.has(:unjam) {
+    result.is_jammed() and result.running.vents == if truth.outdoors.wind >= 40 { 0 } else { level }
+  }
 
   var bay = settle(truth, setup, memory)
-  for change in changes { bay = settle(truth, bay.setup_after(change), memory) }
+  for done, change in changes {
+    invariant every device: Device {
+      bay.setup.overrides.get(device) == setup.override_after(changes[..done], device)
+    }
+
+    invariant bay.is_jammed() == setup.is_jammed_after(changes[..done])
+    invariant if setup.jammed_at is some(level) and not changes.has(:unjam) {
+      bay.setup.jammed_at == some(if truth.outdoors.wind >= 40 { 0 } else { level })
+    }
+
+    bay = settle(truth, bay.setup_after(change), memory)
+  }
+
   bay
+}
+
+pub spec fn Setup.override_after(self, changes: [Change], device: Device) -> Override? {
+  match changes.filter(change => change.is_for(device)).last() {
+    some(:override(_, override)) => override
+    some(_) => none
+    none => @overrides.get(device)
+  }
+}
+
+pub spec fn Setup.is_jammed_after(self, changes: [Change]) -> Bool {
+  match changes.filter(change => change is :jam | :unjam).last() {
+    some(change) => change == :jam
+    none => @jammed_at is not none
+  }
 }
 
 fn settle(truth: Truth, setup: Setup, memory: Memory) -> Bay {
   claim identical(result.truth, truth) and result.setup.overrides == setup.overrides
+  claim identical(result.decision, controller.decide(result.decision.inputs, memory))
 
   Truth { minute, crop, outdoors, climate } = truth
   readings = sensors.read_all(setup.sensors, climate, crop, minute)
@@ -93,6 +143,13 @@ fn Bay.setup_after(self, change: Change) -> Setup {
       :release(changed) if changed == device => none
       else => @setup.overrides.get(device)
     }
+  }
+
+  // A vent jams where it is.
+  claim result.jammed_at == match change {
+    :jam => some(@running.vents)
+    :unjam => none
+    else => @setup.jammed_at
   }
 
   var setup = @setup
