@@ -15,9 +15,11 @@ pub type Week {
   claim @now < @minutes.size
   // No minute is skipped or repeated, however fast the clock runs.
   claim every minute in 0..@minutes.size { @minutes[minute].minute == minute }
+  // No minute is left over from a course that the week no longer takes.
+  claim is_played_from(@minutes, @actions)
 
 pub fn Week.new(now: Minute, actions: [Event]) -> Week {
-  claim result.now == now
+  claim result.now == now and identical(result.actions[..], actions)
 
   var minutes = List<Frozen<Greenhouse>>(), entries = List<Entry>()
   play(edit minutes, edit entries, now, actions)
@@ -25,7 +27,7 @@ pub fn Week.new(now: Minute, actions: [Event]) -> Week {
 }
 
 pub fn Week.go_to(edit self, minute: Minute) {
-  claim @now == minute
+  claim @now == minute and identical(@actions, old @actions)
 
   play(edit @minutes, edit @entries, minute, @actions)
   @now = minute
@@ -33,9 +35,23 @@ pub fn Week.go_to(edit self, minute: Minute) {
 
 // Makes a change now. Any actions at later minutes belonged to another future, and are dropped.
 pub fn Week.act(edit self, crop: Crop, change: Change) {
+  claim @now == old @now
+  claim @actions
+    == (old @actions).filter(action => action.minute <= @now)
+      + [Event { minute: @now, crop, change }]
+
+  // The past stays as it was.
+  claim every minute in 0..@now { identical(@at(minute), (old self).at(minute)) }
+
   now = @now
   @actions.retain(action => action.minute <= now)
   @actions.push(Event { minute: now, crop, change })
+  prove every minute in 0..now {
+    identical(events_at(minute, @actions), events_at(minute, old @actions))
+  } by {
+    acting_keeps_earlier_events(old @actions, Event { minute: now, crop, change }, minute)
+  }
+
   @minutes.truncate(now)
   @entries.retain(entry => entry.minute < now)
   play(edit @minutes, edit @entries, now, @actions)
@@ -50,6 +66,8 @@ pub fn Week.at(self, minute: Int) -> Frozen<Greenhouse> {
 
 // Moves on to the next minute that has an alert, or else to the end of the week.
 pub fn Week.go_to_next_alert(edit self) {
+  claim identical(@actions, old @actions)
+
   while not @is_over() {
     @go_to(@now + 1)
     if @entries.any(entry => entry.minute == @now and entry.kind == :alert) { return }
@@ -67,13 +85,52 @@ fn play(
   actions: [Event],
 ) {
   proved require every minute in 0..minutes.size { minutes[minute].minute == minute }
+  proved require is_played_from(minutes, actions)
   claim until < minutes.size
+  claim is_played_from(minutes, actions)
   claim every minute in 0..minutes.size { minutes[minute].minute == minute }
 
-  events = mishaps + actions
   while minutes.size <= until {
+    events = events_at(minutes.size, actions)
     next = if minutes.last() is some(latest) { latest.next(events) } else { Greenhouse(events) }
     entries.append(journal.entries(minutes.last(), next, actions))
     minutes.push(Frozen.of(next))
   }
+}
+
+// A minute's mishaps come before the grower's actions.
+fn events_at(minute: Int, actions: [Event]) -> List<Event> {
+  mishaps.filter(event => event.minute == minute) + actions.filter(event => event.minute == minute)
+}
+
+spec fn is_played_from(minutes: [Frozen<Greenhouse>], actions: [Event]) -> Bool {
+  every minute in 0..minutes.size {
+    if minute == 0 {
+      identical(minutes[0].value, Greenhouse(events_at(0, actions)))
+    } else {
+      minutes[minute - 1].minute < clock.last_minute
+        and identical(minutes[minute].value, minutes[minute - 1].next(events_at(minute, actions)))
+    }
+  }
+}
+
+proof fn acting_keeps_earlier_events(actions: [Event], added: Event, minute: Int) {
+  spec kept = actions.filter(action => action.minute <= added.minute)
+
+  require minute < added.minute
+
+  claim identical(
+    (kept + [added]).filter(event => event.minute == minute),
+    actions.filter(event => event.minute == minute),
+  )
+}
+
+// The same actions always give the same week, however its clock was moved and whenever they were
+// made. Saving and going back both depend on this.
+pub proof fn same_actions_give_the_same_week(one: Week, other: Week, minute: Minute) {
+  require identical(one.actions, other.actions)
+  require minute <= one.now and minute <= other.now
+  claim identical(one.at(minute), other.at(minute))
+
+  if minute > 0 { same_actions_give_the_same_week(one, other, minute - 1) }
 }

@@ -38,6 +38,7 @@ pub type Greenhouse {
 
 pub fn Greenhouse.new(events: [Event]) -> Greenhouse {
   claim result.minute == 0
+  claim every crop: Crop { comes_from(result.bay(crop), Setup {}, Memory {}, events) }
 
   outdoors = weather.at(0)
   var bays = List<Bay>()
@@ -54,10 +55,20 @@ pub fn Greenhouse.next(self, events: [Event]) -> Greenhouse {
   require @minute < clock.last_minute
   claim result.minute == @minute + 1
 
+  // Each bay carries on from its own setup and memory, and from no other bay's.
+  claim every crop: Crop {
+    comes_from(result.bay(crop), @bay(crop).setup, @bay(crop).decision.memory(), events)
+  }
+
   minute = @minute + 1
   outdoors = weather.at(minute)
   var bays = List<Bay>()
-  for bay in @bays {
+  for done, bay in @bays {
+    invariant bays.size == done
+    invariant every place in 0..done {
+      comes_from(bays[place], @bays[place].setup, @bays[place].decision.memory(), events)
+    }
+
     crop = bay.crop()
     climate = bay.truth.climate.next(crop, bay.running, @outdoors, @climates_beside(crop))
     truth = Truth { minute, crop, outdoors, climate }
@@ -66,6 +77,11 @@ pub fn Greenhouse.next(self, events: [Event]) -> Greenhouse {
 
   tallies = Crop.all.map(crop => @tally(crop).plus(@bay(crop)))
   Greenhouse { minute, outdoors, bays, tallies }
+}
+
+// Whether this is the bay that a setup and a memory lead to, with the events that are its own.
+pub spec fn comes_from(bay: Bay, setup: Setup, memory: Memory, events: [Event]) -> Bool {
+  identical(bay, Bay(bay.truth, setup, memory, changes_for(bay.truth, events)))
 }
 
 pub fn Greenhouse.bay(self, crop: Crop) -> read Bay {
