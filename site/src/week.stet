@@ -1,9 +1,10 @@
 // The week as far as it has been played. Every minute is kept, so the clock can go back to any.
 import ./clock { Minute }
+import ./control/controller { Memory }
 import ./control/crops { Crop }
 import ./journal { Entry }
-import ./world/bay { Change }
-import ./world/greenhouse { Event, Greenhouse, mishaps }
+import ./world/bay { Change, Setup }
+import ./world/greenhouse { Event, Greenhouse, comes_from, mishaps }
 
 pub type Week {
   pub readonly now: Minute,
@@ -99,19 +100,31 @@ fn play(
 }
 
 // A minute's mishaps come before the grower's actions.
-fn events_at(minute: Int, actions: [Event]) -> List<Event> {
+pub fn events_at(minute: Int, actions: [Event]) -> List<Event> {
   mishaps.filter(event => event.minute == minute) + actions.filter(event => event.minute == minute)
 }
 
+// Whether each minute is what its events make of the one before. The physics isn't proved free of
+// panics, so this has to say that the calls return.
 spec fn is_played_from(minutes: [Frozen<Greenhouse>], actions: [Event]) -> Bool {
   every minute in 0..minutes.size {
-    if minute == 0 {
-      identical(minutes[0].value, Greenhouse(events_at(0, actions)))
-    } else {
-      minutes[minute - 1].minute < clock.last_minute
-        and identical(minutes[minute].value, minutes[minute - 1].next(events_at(minute, actions)))
-    }
+    events_at(minute, actions) returns _
+      and if minute == 0 {
+        is_first(minutes[0].value, events_at(0, actions))
+      } else {
+        is_next(minutes[minute - 1].value, minutes[minute].value, events_at(minute, actions))
+      }
   }
+}
+
+spec fn is_first(house: Greenhouse, events: [Event]) -> Bool {
+  Greenhouse(events) returns _ and identical(house, Greenhouse(events))
+}
+
+spec fn is_next(before: Greenhouse, after: Greenhouse, events: [Event]) -> Bool {
+  before.minute < clock.last_minute
+    and before.next(events) returns _
+    and identical(after, before.next(events))
 }
 
 proof fn acting_keeps_earlier_events(actions: [Event], added: Event, minute: Int) {
@@ -133,4 +146,18 @@ pub proof fn same_actions_give_the_same_week(one: Week, other: Week, minute: Min
   claim identical(one.at(minute), other.at(minute))
 
   if minute > 0 { same_actions_give_the_same_week(one, other, minute - 1) }
+}
+
+// Each bay starts afresh, and then carries on from itself. The proofs in rules.stet build on these.
+pub proof fn bay_starts_afresh(week: Week, crop: Crop) {
+  claim comes_from(week.at(0).bay(crop), Setup {}, Memory {}, events_at(0, week.actions))
+}
+
+pub proof fn bay_carries_on(week: Week, crop: Crop, minute: Minute) {
+  spec before = week.at(minute - 1).bay(crop)
+  spec events = events_at(minute, week.actions)
+
+  require 0 < minute <= week.now
+
+  claim comes_from(week.at(minute).bay(crop), before.setup, before.decision.memory(), events)
 }

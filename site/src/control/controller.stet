@@ -57,17 +57,18 @@ pub type Decision {
   // High wind closes the vents, whatever the overrides say.
   claim if @inputs.outdoors.wind >= 40 { @orders.vents.level == 0 }
 
-// The vote, the dew watch and the plan each carry on from this memory, and the last two go by the
-// air that the vote believes.
-pub spec fn Decision.follows(self, memory: Memory) -> Bool {
-  @vote == memory.vote.next(@inputs.readings)
-    and @situation.dew == dew.watch(memory.risk, @situation.air, @inputs.outdoors, memory.shade)
-    and @wanted == plan.make(@situation, memory.wanted)
-}
-
 pub fn decide(inputs: Inputs, memory: Memory) -> Decision {
+  spec watch = result.situation.dew
+
   claim result.inputs == inputs
-  claim result.follows(memory)
+
+  // The vote, the dew watch and the plan each carry on from memory, and the last two go by the air
+  // that the vote believes.
+  claim result.vote == memory.vote.next(inputs.readings)
+  claim watch == dew.watch(memory.risk, result.situation.air, inputs.outdoors, memory.shade)
+  claim result.wanted == plan.make(result.situation, memory.wanted)
+  claim (watch.risk == :flagged)
+    == (watch.margin() <= 1.0 or (memory.risk == :flagged and watch.margin() < 2.0))
 
   // Unless its device is locked, an override is obeyed before its stated minute, and never after.
   claim every device: Device {
@@ -101,6 +102,11 @@ pub fn decide(inputs: Inputs, memory: Memory) -> Decision {
   if inputs.outdoors.is_high_wind() { orders.vents = Choice { level: 0, reason: :wind_lock } }
   if situation.dew.risk == :flagged { orders.mist = Choice { level: 0, reason: :dew_lock } }
   Decision { inputs, vote, situation, wanted, orders }
+}
+
+// Whether this is what's decided from its own inputs, with this memory.
+pub spec fn Decision.follows(self, memory: Memory) -> Bool {
+  decide(@inputs, memory) returns _ and identical(self, decide(@inputs, memory))
 }
 
 fn Inputs.override_or(self, device: Device, wanted: Choice) -> Choice {

@@ -65,7 +65,7 @@ pub fn Bay.new(truth: Truth, setup: Setup, memory: Memory, changes: [Change]) ->
   claim identical(result.truth, truth)
 
   // However many changes there are, the controller moves on by just one minute.
-  claim identical(result.decision, controller.decide(result.decision.inputs, memory))
+  claim result.decision.follows(memory)
 
   // Nothing but a change to its own device alters an override, so none is cut short or extended.
   claim every device: Device {
@@ -112,7 +112,7 @@ pub spec fn Setup.is_jammed_after(self, changes: [Change]) -> Bool {
 
 fn settle(truth: Truth, setup: Setup, memory: Memory) -> Bay {
   claim identical(result.truth, truth) and result.setup.overrides == setup.overrides
-  claim identical(result.decision, controller.decide(result.decision.inputs, memory))
+  claim result.decision.follows(memory)
 
   Truth { minute, crop, outdoors, climate } = truth
   readings = sensors.read_all(setup.sensors, climate, crop, minute)

@@ -81,7 +81,9 @@ pub fn Greenhouse.next(self, events: [Event]) -> Greenhouse {
 
 // Whether this is the bay that a setup and a memory lead to, with the events that are its own.
 pub spec fn comes_from(bay: Bay, setup: Setup, memory: Memory, events: [Event]) -> Bool {
-  identical(bay, Bay(bay.truth, setup, memory, changes_for(bay.truth, events)))
+  changes_for(bay.truth, events) returns _
+    and Bay(bay.truth, setup, memory, changes_for(bay.truth, events)) returns _
+    and identical(bay, Bay(bay.truth, setup, memory, changes_for(bay.truth, events)))
 }
 
 pub fn Greenhouse.bay(self, crop: Crop) -> read Bay {
