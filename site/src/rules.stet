@@ -3,9 +3,11 @@
 import ./clock { Minute }
 import ./control/controller { Memory }
 import ./control/crops { Crop }
+import ./control/equipment { Device }
 import ./control/voting { Readings, Sensor, Vote }
-import ./week { Week, bay_carries_on, bay_starts_afresh }
-import ./world/bay { Bay }
+import ./week { Week, bay_carries_on, bay_starts_afresh, events_at }
+import ./world/bay { Bay, Change, Truth }
+import ./world/greenhouse { Event, changes_for, mishaps }
 
 // The bay that the page shows for this minute and crop.
 spec fn bay_at(week: Week, crop: Crop, minute: Int) -> Bay {
@@ -90,5 +92,172 @@ pub proof fn probation_lasts_an_unbroken_hour(
   memory_is_the_bays_own(week, crop, minute)
   if minute > 0 {
     probation_lasts_an_unbroken_hour(week, crop, sensor, minute - 1)
+  }
+}
+
+// Whether this action starts, replaces or cancels the override of one device in one bay.
+spec fn concerns(action: Event, crop: Crop, device: Device) -> Bool {
+  action.crop == crop and action.change.is_for(device)
+}
+
+// Whether the action at this place is the grower's last word on its device, as of this minute.
+spec fn is_last_word(actions: [Event], place: Int, device: Device, minute: Int) -> Bool {
+  action = actions.get(place) else return false
+  action.change.is_for(device) and action.minute <= minute and every other_place, other in actions {
+    if concerns(other, action.crop, device) and other.minute <= minute {
+      other.minute < action.minute or (other.minute == action.minute and other_place <= place)
+    }
+  }
+}
+
+// Whether neither a lock nor a jam has hold of the device.
+spec fn is_free(bay: Bay, device: Device) -> Bool {
+  match device {
+    :vents => bay.truth.outdoors.wind < 40 and not bay.is_jammed()
+    :mist => not bay.is_flagged()
+    :heat | :shade => true
+  }
+}
+
+// An override runs from its first minute up to its stated one, and the controller then has the
+// device back. Only replacing or canceling it changes that, whatever else is done in any bay.
+pub proof fn override_runs_until_its_stated_minute(
+  week: Week,
+  place: Int,
+  device: Device,
+  minute: Minute,
+) {
+  spec action = week.actions[place]
+  spec bay = bay_at(week, action.crop, minute)
+
+  require minute <= week.now and is_last_word(week.actions, place, device, minute)
+
+  claim if action.change is :override(_, override) and minute < override.until {
+    bay.override_of(device) == override
+      and if is_free(bay, device) { bay.running.get(device) == override.level }
+  } else {
+    is_the_controllers(bay, device)
+  }
+
+  last_word_is_kept(week, place, device, minute)
+}
+
+// No override reaches another bay or another device, or starts early.
+pub proof fn untouched_device_is_the_controllers(
+  week: Week,
+  crop: Crop,
+  device: Device,
+  minute: Minute,
+) {
+  require minute <= week.now
+  require every action in week.actions {
+    action.minute > minute or not concerns(action, crop, device)
+  }
+
+  claim bay_at(week, crop, minute).setup.overrides.get(device) is none
+  claim is_the_controllers(bay_at(week, crop, minute), device)
+
+  override_carries_on(week, crop, device, minute)
+  if minute > 0 {
+    untouched_device_is_the_controllers(week, crop, device, minute - 1)
+  }
+}
+
+spec fn is_the_controllers(bay: Bay, device: Device) -> Bool {
+  bay.override_of(device) is none
+    and if is_free(bay, device) {
+      bay.running.get(device) == bay.decision.wanted.get(device).level
+    }
+}
+
+proof fn last_word_is_kept(week: Week, place: Int, device: Device, minute: Minute) {
+  spec action = week.actions[place]
+  spec bay = bay_at(week, action.crop, minute)
+
+  require minute <= week.now and is_last_word(week.actions, place, device, minute)
+
+  claim bay.setup.overrides.get(device)
+    == if action.change is :override(_, override) { some(override) } else { none }
+
+  if minute == action.minute {
+    last_word_is_the_last_change(week.actions, place, device, bay.truth)
+    if minute == 0 {
+      bay_starts_afresh(week, action.crop)
+    } else {
+      bay_carries_on(week, action.crop, minute)
+    }
+  } else {
+    last_word_is_kept(week, place, device, minute - 1)
+    override_carries_on(week, action.crop, device, minute)
+  }
+}
+
+proof fn last_word_is_the_last_change(actions: [Event], place: Int, device: Device, truth: Truth) {
+  spec events = events_at(truth.minute, actions)
+
+  require is_last_word(actions, place, device, truth.minute)
+  require actions[place].minute == truth.minute and actions[place].crop == truth.crop
+
+  claim changes_for(truth, events).filter(change => change.is_for(device)).last()
+    == actions[place].change
+
+  earlier = actions[..place]
+  later = actions[place + 1..]
+  prove identical(actions, earlier + [actions[place]] + later)
+  prove identical(
+    changes_for(truth, events)[..],
+    own_changes(mishaps, truth) + own_changes(actions, truth),
+  )
+  own_changes_join(earlier, [actions[place]], truth)
+  own_changes_join(earlier + [actions[place]], later, truth)
+  prove identical(own_changes([actions[place]], truth), [actions[place].change])
+  prove every action in later {
+    action.minute != truth.minute or not concerns(action, truth.crop, device)
+  }
+
+  prove every change in own_changes(later, truth) { not change.is_for(device) }
+  last_of_its_kind(
+    own_changes(mishaps, truth) + own_changes(earlier, truth),
+    actions[place].change,
+    own_changes(later, truth),
+    device,
+  )
+}
+
+spec fn own_changes(events: [Event], truth: Truth) -> [Change] {
+  events
+    .filter(event => event.minute == truth.minute)
+    .filter(event => event.minute == truth.minute and event.crop == truth.crop)
+    .map(event => event.change)
+}
+
+proof fn own_changes_join(one: [Event], other: [Event], truth: Truth) {
+  claim identical(
+    own_changes(one + other, truth),
+    own_changes(one, truth) + own_changes(other, truth),
+  )
+}
+
+proof fn last_of_its_kind(earlier: [Change], last: Change, later: [Change], device: Device) {
+  require last.is_for(device) and every change in later { not change.is_for(device) }
+  claim (earlier + [last] + later).filter(change => change.is_for(device)).last() == last
+}
+
+proof fn override_carries_on(week: Week, crop: Crop, device: Device, minute: Minute) {
+  require minute <= week.now
+  require every action in week.actions {
+    action.minute != minute or not concerns(action, crop, device)
+  }
+
+  claim bay_at(week, crop, minute).setup.overrides.get(device)
+    == if minute == 0 { none } else { bay_at(week, crop, minute - 1).setup.overrides.get(device) }
+
+  if minute == 0 { bay_starts_afresh(week, crop) } else { bay_carries_on(week, crop, minute) }
+  prove every mishap in mishaps { not mishap.change.is_for(device) }
+  prove every change in changes_for(
+    bay_at(week, crop, minute).truth,
+    events_at(minute, week.actions),
+  ) {
+    not change.is_for(device)
   }
 }

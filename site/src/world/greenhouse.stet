@@ -101,7 +101,7 @@ fn Greenhouse.climates_beside(self, crop: Crop) -> List<Climate> {
     .map(other => @bay(other).truth.climate)
 }
 
-fn changes_for(truth: Truth, events: [Event]) -> List<Change> {
+pub fn changes_for(truth: Truth, events: [Event]) -> List<Change> {
   events
     .filter(event => event.minute == truth.minute and event.crop == truth.crop)
     .map(event => event.change)
