@@ -140,6 +140,7 @@ pub proof fn override_runs_until_its_stated_minute(
   }
 
   last_word_is_kept(week, place, device, minute)
+  free_device_obeys(week, action.crop, device, minute)
 }
 
 // No override reaches another bay or another device, or starts early.
@@ -158,6 +159,7 @@ pub proof fn untouched_device_is_the_controllers(
   claim is_the_controllers(bay_at(week, crop, minute), device)
 
   override_carries_on(week, crop, device, minute)
+  free_device_obeys(week, crop, device, minute)
   if minute > 0 {
     untouched_device_is_the_controllers(week, crop, device, minute - 1)
   }
@@ -168,6 +170,30 @@ spec fn is_the_controllers(bay: Bay, device: Device) -> Bool {
     and if is_free(bay, device) {
       bay.running.get(device) == bay.decision.wanted.get(device).level
     }
+}
+
+spec fn obeys(bay: Bay, device: Device) -> Bool {
+  if is_free(bay, device) {
+    bay.running.get(device)
+      == (bay.override_of(device)?.level else bay.decision.wanted.get(device).level)
+  }
+}
+
+proof fn free_device_obeys(week: Week, crop: Crop, device: Device, minute: Minute) {
+  spec bay = bay_at(week, crop, minute)
+
+  require minute <= week.now
+
+  claim obeys(bay, device)
+
+  memory_is_the_bays_own(week, crop, minute)
+  memory = if minute == 0 { Memory {} } else { bay_at(week, crop, minute - 1).decision.memory() }
+  obeys_whatever_the_memory(bay, device, memory)
+}
+
+proof fn obeys_whatever_the_memory(bay: Bay, device: Device, memory: Memory) {
+  require bay.decision.follows(memory)
+  claim obeys(bay, device)
 }
 
 proof fn last_word_is_kept(week: Week, place: Int, device: Device, minute: Minute) {
@@ -307,4 +333,41 @@ proof fn last_jam_counts(setup: Setup, changes: [Change]) {
     setup.is_jammed_after(changes)
       == (changes.has(:jam) or (setup.jammed_at is not none and not changes.has(:unjam)))
   }
+}
+
+// Whether the two bays' sensors give the same figures, and the grower has given the same orders.
+spec fn look_alike(one: Bay, other: Bay) -> Bool {
+  one.setup.overrides == other.setup.overrides and every sensor: Sensor {
+    one.reading(sensor).temperature == other.reading(sensor).temperature
+      and one.reading(sensor).humidity == other.reading(sensor).humidity
+  }
+}
+
+// The controller is never told the truth. For as long as a bay has looked alike in two weeks, it
+// decides alike, whatever the true climate is and whichever sensors or vents are faulty.
+pub proof fn controller_is_blind_to_the_truth(one: Week, other: Week, crop: Crop, minute: Minute) {
+  require minute <= one.now and minute <= other.now
+  require every earlier in 0..=minute {
+    look_alike(bay_at(one, crop, earlier), bay_at(other, crop, earlier))
+  }
+
+  claim identical(bay_at(one, crop, minute).decision, bay_at(other, crop, minute).decision)
+
+  memory_is_the_bays_own(one, crop, minute)
+  memory_is_the_bays_own(other, crop, minute)
+  prove look_alike(bay_at(one, crop, minute), bay_at(other, crop, minute))
+  told_alike(bay_at(one, crop, minute), bay_at(other, crop, minute))
+  if minute > 0 {
+    controller_is_blind_to_the_truth(one, other, crop, minute - 1)
+  }
+}
+
+proof fn told_alike(one: Bay, other: Bay) {
+  require look_alike(one, other) and one.crop() == other.crop()
+  require one.truth.minute == other.truth.minute and one.truth.outdoors == other.truth.outdoors
+  claim identical(one.decision.inputs, other.decision.inputs)
+
+  prove one.reading(:a) == other.reading(:a)
+    and one.reading(:b) == other.reading(:b)
+    and one.reading(:c) == other.reading(:c)
 }

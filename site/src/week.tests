@@ -62,6 +62,27 @@ test "heating one bay warms the next more than the far one" {
   expect gains[0] > gains[1] > 0.0 and gains[3] == 0.0
 }
 
+test "behind frozen sensors, the controller notices neither a jam nor the cold that it lets in" {
+  var sound = Week(clock.at(:monday, 15), [])
+  for sensor in Sensor.all { sound.act(:seedlings, :freeze(sensor)) }
+  var jammed = copy sound
+  jammed.act(:seedlings, :jam)
+
+  midnight = clock.at(:tuesday, 0)
+  shut = Change.override(:vents, Override { level: 0, until: midnight })
+  sound.act(:seedlings, shut)
+  jammed.act(:seedlings, shut)
+  sound.go_to(midnight)
+  jammed.go_to(midnight)
+  for minute in 0..=midnight {
+    expect sound.at(minute).bay(:seedlings).decision == jammed.at(minute).bay(:seedlings).decision
+  }
+
+  evening = clock.at(:monday, 17)
+  expect jammed.at(evening).bay(:seedlings).truth.climate.temperature + 5.0
+    < sound.at(evening).bay(:seedlings).truth.climate.temperature
+}
+
 // The rest of this file checks the brief's rules from the outside, with its own arithmetic.
 
 type MinuteOfDay = Int where 0 <= it < 1440

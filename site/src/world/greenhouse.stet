@@ -31,6 +31,8 @@ pub type Greenhouse {
   // There are four bays, one for each crop, from west to east.
   claim @bays.size == 4 and @tallies.size == 4
   claim every place, bay in @bays { Int(bay.truth.crop) == place }
+  // Nothing that happens indoors changes the weather.
+  claim weather.at(@minute) returns _ and @outdoors == weather.at(@minute)
   // Every bay goes by the clock and the wind that the page shows.
   claim every bay in @bays {
     bay.truth.minute == @minute and bay.truth.outdoors == @outdoors
