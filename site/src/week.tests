@@ -50,6 +50,16 @@ test "going back keeps later actions, until something new is done" {
   expect Crop.all.filter(crop => week.at(60).bay(crop).is_jammed()) == [:tomatoes]
 }
 
+test "a mishap happens whatever was done before it, and can be mended in its own minute" {
+  freezing = clock.at(:monday, 5)
+  var week = Week(freezing - 1, [])
+  week.act(:tomatoes, :drift(:b))
+  week.go_to(freezing)
+  expect week.at(freezing).bay(:tomatoes).health(:b) is :frozen(_)
+  week.act(:tomatoes, :repair(:b))
+  expect week.at(freezing).bay(:tomatoes).health(:b) == :sound
+}
+
 test "heating one bay warms the next more than the far one" {
   var heated = Week(0, [])
   heated.act(:seedlings, :override(:heat, Override { level: 100, until: 9 }))

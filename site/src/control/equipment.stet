@@ -30,3 +30,7 @@ pub fn PerDevice.set<T>(edit self, device: Device, take value: T) {
     :mist => @mist = value
   }
 }
+
+// The claims find devices by `get` too, so they wouldn't notice if it mixed two up.
+expect Device.all.map(device => PerDevice { heat: 1, vents: 2, shade: 3, mist: 4 }.get(device))
+  == [1, 2, 3, 4]

@@ -48,3 +48,9 @@ test "a dropped sensor needs an unbroken hour of agreement" {
 test "a new majority takes the place of an old one" {
   expect Vote { left_out: :c }.next(temperatures(25.0, 20.0, 20.0)).left_out == Sensor.a
 }
+
+// The claims find readings by `from` too, so they wouldn't notice if it mixed two up.
+test "each sensor gives its own reading" {
+  readings = temperatures(1.0, 2.0, 3.0)
+  expect Sensor.all.map(sensor => readings.from(sensor).temperature) == [1.0, 2.0, 3.0]
+}

@@ -39,3 +39,23 @@ test "several changes in one minute don't hurry a sensor's probation" {
   memory.vote.left_out = :a
   expect Bay(mild(0), Setup {}, memory, [:jam, :unjam, :jam]).decision.vote.minutes_agreeing == 1
 }
+
+test "a sensor's health follows its own last change, and no other part's" (changes: List<Change>) {
+  bay = later(Bay(mild(7), Setup {}, Memory {}, changes), mild(8))
+  for sensor in Sensor.all {
+    own: List<Change> = [:freeze(sensor), :drift(sensor), :repair(sensor)]
+    expected: Health = match changes.last_where(change => own.has(change)) {
+      some(:freeze(_)) => :frozen(bay.reading(sensor))
+      some(:drift(_)) => :drifting(7)
+      else => :sound
+    }
+
+    expect bay.health(sensor) == expected
+  }
+}
+
+test "a drifting sensor freezes at what it read, and not at the truth" {
+  drifting = Bay(mild(0), Setup {}, Memory {}, [:drift(:a)])
+  frozen = later(drifting, mild(180), changes: [:freeze(:a)])
+  expect later(frozen, mild(400)).reading(:a) == later(drifting, mild(180)).reading(:a)
+}

@@ -32,3 +32,9 @@ test "a bay left shut on a clear night collects dew, and mold follows an hour la
 
   expect climate.is_wet() and climate.mold > 0.0
 }
+
+test "a dry minute starts the wet hour over, but takes no mold away" {
+  moldy = Climate { ..Climate(22.0, 60.0), wet_for: 90, mold: 1.5 }
+  dried = moldy.next(:tomatoes, off, sunny, [])
+  expect dried.wet_for == 0 and dried.mold == 1.5
+}

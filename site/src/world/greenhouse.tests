@@ -1,4 +1,7 @@
+import ../control/equipment { Device }
+import ../control/overrides { Override }
 import ../control/voting { Sensor }
+import ../units { Percent }
 
 test "left alone, the controller drops each faulty sensor and no other, and is never misled" {
   var house = Greenhouse(mishaps), dropped = List<(Crop, Sensor)>()
@@ -37,4 +40,28 @@ test "each bay shares its air with the bays beside it, and the two ends don't me
   expect house.climates_beside(:tomatoes) == [air[0], air[2]]
   expect house.climates_beside(:cucumbers) == [air[1], air[3]]
   expect house.climates_beside(:lettuce) == [air[2]]
+}
+
+// The proofs take it for granted that a minute can be played, which needs the climate to stay a
+// number.
+test "the physics holds up for a week, with each device held off or full on" {
+  set_time_limit(120s)
+  levels: List<Percent> = [each(0, 100), each(0, 100), each(0, 100), each(0, 100)]
+  var orders = List<Event>()
+  for crop in Crop.all {
+    for device in Device.all {
+      held = Override { level: levels[Int(device)], until: clock.last_minute }
+      orders.push(Event { minute: 0, crop, change: :override(device, held) })
+    }
+  }
+
+  var house = Greenhouse(orders)
+  while house.minute < clock.last_minute {
+    house = house.next([])
+    for bay in house.bays {
+      air = bay.truth.climate
+      expect -10.0 < air.temperature < 120.0 and 0.0 < air.humidity() < 100.001
+      expect 0.0 <= air.mold <= 100.0
+    }
+  }
 }

@@ -15,3 +15,13 @@ test "a frozen sensor repeats itself, and a drifting one reads warm and dry" {
   expect readings.b == held
   expect 23.7 <= readings.c.temperature <= 24.3 and 56.8 <= readings.c.humidity <= 59.2
 }
+
+test "a sensor drifts 1 degree and 3 points every 45 minutes, and stops at 8 degrees" {
+  air = Climate(20.0, 70.0)
+  for (minutes, degrees) in [(0, 0), (45, 1), (315, 7), (360, 8), (9000, 8)] {
+    sound = read_one(:sound, air, 0, 100 + minutes)
+    drifted = read_one(:drifting(100), air, 0, 100 + minutes)
+    expect (drifted.temperature - sound.temperature).units == 10 * degrees
+    expect (sound.humidity - drifted.humidity).units == 30 * degrees
+  }
+}
