@@ -1,4 +1,4 @@
-import test_tabs { css, open_tab, wait }
+import test_tabs { BrowserTab, css, open_tab, wait }
 import ./helpers { slide_to, start_override, text_of, time_shown }
 
 with test_tabs
@@ -30,6 +30,57 @@ test "the clock stops at the end of the week, and can be turned back" {
   slide_to(tab, :thursday, 0, 0)
   wait(1s)
   expect time_shown(tab) == "Thursday 00:00" and text_of(tab, ".today span") == "Gale"
+}
+
+test "at the fastest speed, an override still ends on its minute, in the middle of a tick" {
+  tab = open_tab("/")
+  start_override(tab, "shade", 20, 7)
+  tab.type("Speed", "4 h/s")
+  tab.click("Play")
+  wait(150ms)
+  tab.click("Pause")
+  expect time_shown(tab) == "Monday 11:24"
+  tab.type(css(".journal input[type=search]"), "reached its end")
+  wait(1s)
+  expect text_of(tab, ".journal td")
+    == "Mon 11:07 | Tomatoes | All clear | The shade override reached its end."
+}
+
+test "nothing can be changed in the week's last minute" {
+  tab = open_tab("/")
+  usable = css(".device button:not([disabled]), .voter button:not([disabled])")
+  slide_to(tab, :sunday, 23, 58)
+  start_override(tab, "heat", 100, 60)
+
+  // That's four Overrides, a Cancel, a Jam, and two buttons for each sensor.
+  expect tab.count(usable) == 12
+  tab.click("+1 min")
+  expect tab.count(usable) == 0
+}
+
+test "the chosen bay and each kind of change are saved at once, though the clock stands still" {
+  tab = open_tab("/")
+  tab.click(css(".tab-cucumbers"))
+  expect_same_after_reload(tab)
+  start_override(tab, "mist", 40, 90)
+  expect_same_after_reload(tab)
+  for button in [
+    "Cancel mist override",
+    "Jam vent",
+    "Free vent",
+    "Freeze sensor A",
+    "Drift sensor C",
+    "Repair sensor A",
+  ] {
+    tab.click(button)
+    expect_same_after_reload(tab)
+  }
+}
+
+fn expect_same_after_reload(tab: BrowserTab) {
+  before = tab.screen()
+  tab.reload()
+  expect tab.screen() == before
 }
 
 test "a reload brings back the same week, with its later changes" {

@@ -1,4 +1,5 @@
-import test_tabs { css, open_tab }
+import test_tabs { BrowserTab, css, open_tab }
+import ../control/crops { Crop }
 import ../helpers { slide_to, start_override, text_of }
 
 with test_tabs
@@ -23,6 +24,43 @@ test "an override starts at once in its own bay, and ends at its stated minute" 
   expect text_of(tab, ".device-heat .level, .override span") == "35% | Override: 35%, 1 min left"
   tab.click("+1 min")
   expect text_of(tab, ".device-heat .level, .override span") == "Off"
+}
+
+// Which devices of which bays the page shows to be overridden.
+fn overridden(tab: BrowserTab) -> List<(Crop, Device)> {
+  var found = List<(Crop, Device)>()
+  for crop in Crop.all {
+    tab.click(css(".tab-{crop.name}"))
+    for device in Device.all {
+      if tab.is_visible("Cancel {device.name} override") { found.push((crop, device)) }
+    }
+  }
+
+  found
+}
+
+// The proofs begin at Week.act, so this covers the way there from the buttons.
+test "the form and Cancel each reach just their own bay and device" {
+  set_time_limit(120s)
+  crop = each(Crop.seedlings, :tomatoes, :cucumbers, :lettuce)
+  tab = open_tab("/")
+  tab.click(css(".tab-{crop.name}"))
+  for i, device in Device.all { start_override(tab, device.name, 15 + 10 * i, 1 + i) }
+  expect text_of(tab, ".device h3") == "Heat 15% | Vents 25% | Shade 35% | Mist 45%"
+  expect tab.texts(css(".override span")) == [
+    "Override: 15%, 1 min left",
+    "Override: 25%, 2 min left",
+    "Override: 35%, 3 min left",
+    "Override: 45%, 4 min left",
+  ]
+
+  for i, device in Device.all {
+    expect overridden(tab) == Device.all[i..].map(left => (crop, left))
+    tab.click(css(".tab-{crop.name}"))
+    tab.click("Cancel {device.name} override")
+  }
+
+  expect overridden(tab).is_empty()
 }
 
 test "a second override replaces the first, and can be canceled" {
