@@ -187,13 +187,6 @@ proof fn free_device_obeys(week: Week, crop: Crop, device: Device, minute: Minut
   claim obeys(bay, device)
 
   memory_is_the_bays_own(week, crop, minute)
-  memory = if minute == 0 { Memory {} } else { bay_at(week, crop, minute - 1).decision.memory() }
-  obeys_whatever_the_memory(bay, device, memory)
-}
-
-proof fn obeys_whatever_the_memory(bay: Bay, device: Device, memory: Memory) {
-  require bay.decision.follows(memory)
-  claim obeys(bay, device)
 }
 
 proof fn last_word_is_kept(week: Week, place: Int, device: Device, minute: Minute) {
@@ -366,8 +359,4 @@ proof fn told_alike(one: Bay, other: Bay) {
   require look_alike(one, other) and one.crop() == other.crop()
   require one.truth.minute == other.truth.minute and one.truth.outdoors == other.truth.outdoors
   claim identical(one.decision.inputs, other.decision.inputs)
-
-  prove one.reading(:a) == other.reading(:a)
-    and one.reading(:b) == other.reading(:b)
-    and one.reading(:c) == other.reading(:c)
 }

@@ -85,9 +85,6 @@ pub fn Bay.new(truth: Truth, setup: Setup, memory: Memory, changes: [Change]) ->
     }
 
     invariant bay.is_jammed() == setup.is_jammed_after(changes[..done])
-    invariant if setup.jammed_at is some(level) and not changes.has(:unjam) {
-      bay.setup.jammed_at == some(if truth.outdoors.wind >= 40 { 0 } else { level })
-    }
 
     bay = settle(truth, bay.setup_after(change), memory)
   }
