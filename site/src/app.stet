@@ -3,6 +3,7 @@ import widgets/dialog
 import widgets/tabs
 import widgets/toasts
 import ./desk
+import ./rules  // A release proves only the modules that the page imports.
 import ./views/ballot { Ballot }
 import ./views/bay_tabs { BayTabs }
 import ./views/charts { Charts }

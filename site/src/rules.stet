@@ -172,6 +172,70 @@ spec fn is_the_controllers(bay: Bay, device: Device) -> Bool {
     }
 }
 
+// Whether the grower, or one of the week's mishaps, makes this change.
+spec fn happens(week: Week, crop: Crop, minute: Minute, change: Change) -> Bool {
+  event = Event { minute, crop, change }
+  mishaps.has(event) or week.actions.has(event)
+}
+
+// A vent is jammed from a jam in its own bay until it's freed, and meanwhile only high wind moves
+// it. If one minute has both a jam and a freeing, Bay.new claims that the last one counts.
+pub proof fn jam_holds_until_freed(week: Week, crop: Crop, minute: Minute) {
+  spec bay = bay_at(week, crop, minute)
+  spec was_jammed = minute > 0 and bay_at(week, crop, minute - 1).is_jammed()
+  spec jams = happens(week, crop, minute, :jam)
+  spec is_freed = happens(week, crop, minute, :unjam)
+
+  require minute <= week.now
+
+  claim if not (jams and is_freed) { bay.is_jammed() == (jams or (was_jammed and not is_freed)) }
+  claim if was_jammed and not is_freed {
+    bay.running.vents
+      == if bay.truth.outdoors.wind >= 40 {
+        0
+      } else {
+        bay_at(week, crop, minute - 1).running.vents
+      }
+  }
+
+  if minute == 0 { bay_starts_afresh(week, crop) } else { bay_carries_on(week, crop, minute) }
+  change_arrives(week, bay.truth, :jam)
+  change_arrives(week, bay.truth, :unjam)
+  last_jam_counts(
+    if minute == 0 { Setup {} } else { bay_at(week, crop, minute - 1).setup },
+    changes_for(bay.truth, events_at(minute, week.actions)),
+  )
+}
+
+// Whether the two bays' sensors give the same figures, and the grower has given the same orders.
+spec fn look_alike(one: Bay, other: Bay) -> Bool {
+  one.setup.overrides == other.setup.overrides and every sensor: Sensor {
+    one.reading(sensor).temperature == other.reading(sensor).temperature
+      and one.reading(sensor).humidity == other.reading(sensor).humidity
+  }
+}
+
+// The controller is never told the truth. For as long as a bay has looked alike in two weeks, it
+// decides alike, whatever the true climate is and whichever sensors or vents are faulty.
+pub proof fn controller_is_blind_to_the_truth(one: Week, other: Week, crop: Crop, minute: Minute) {
+  require minute <= one.now and minute <= other.now
+  require every earlier in 0..=minute {
+    look_alike(bay_at(one, crop, earlier), bay_at(other, crop, earlier))
+  }
+
+  claim identical(bay_at(one, crop, minute).decision, bay_at(other, crop, minute).decision)
+
+  memory_is_the_bays_own(one, crop, minute)
+  memory_is_the_bays_own(other, crop, minute)
+  prove look_alike(bay_at(one, crop, minute), bay_at(other, crop, minute))
+  told_alike(bay_at(one, crop, minute), bay_at(other, crop, minute))
+  if minute > 0 {
+    controller_is_blind_to_the_truth(one, other, crop, minute - 1)
+  }
+}
+
+// The rest of this file only helps to prove the rules above, and doesn't change what they say.
+
 spec fn obeys(bay: Bay, device: Device) -> Bool {
   if is_free(bay, device) {
     bay.running.get(device)
@@ -243,6 +307,7 @@ proof fn last_word_is_the_last_change(actions: [Event], place: Int, device: Devi
   )
 }
 
+// The two filters are those of events_at and changes_for.
 spec fn own_changes(events: [Event], truth: Truth) -> [Change] {
   events
     .filter(event => event.minute == truth.minute)
@@ -281,41 +346,6 @@ proof fn override_carries_on(week: Week, crop: Crop, device: Device, minute: Min
   }
 }
 
-// Whether the grower, or one of the week's mishaps, makes this change.
-spec fn happens(week: Week, crop: Crop, minute: Minute, change: Change) -> Bool {
-  event = Event { minute, crop, change }
-  mishaps.has(event) or week.actions.has(event)
-}
-
-// A vent is jammed from a jam in its own bay until it's freed, and meanwhile only high wind moves
-// it. If one minute has both a jam and a freeing, Bay.new claims that the last one counts.
-pub proof fn jam_holds_until_freed(week: Week, crop: Crop, minute: Minute) {
-  spec bay = bay_at(week, crop, minute)
-  spec was_jammed = minute > 0 and bay_at(week, crop, minute - 1).is_jammed()
-  spec jams = happens(week, crop, minute, :jam)
-  spec is_freed = happens(week, crop, minute, :unjam)
-
-  require minute <= week.now
-
-  claim if not (jams and is_freed) { bay.is_jammed() == (jams or (was_jammed and not is_freed)) }
-  claim if was_jammed and not is_freed {
-    bay.running.vents
-      == if bay.truth.outdoors.wind >= 40 {
-        0
-      } else {
-        bay_at(week, crop, minute - 1).running.vents
-      }
-  }
-
-  if minute == 0 { bay_starts_afresh(week, crop) } else { bay_carries_on(week, crop, minute) }
-  change_arrives(week, bay.truth, :jam)
-  change_arrives(week, bay.truth, :unjam)
-  last_jam_counts(
-    if minute == 0 { Setup {} } else { bay_at(week, crop, minute - 1).setup },
-    changes_for(bay.truth, events_at(minute, week.actions)),
-  )
-}
-
 proof fn change_arrives(week: Week, truth: Truth, change: Change) {
   claim changes_for(truth, events_at(truth.minute, week.actions)).has(change)
     == happens(week, truth.crop, truth.minute, change)
@@ -325,33 +355,6 @@ proof fn last_jam_counts(setup: Setup, changes: [Change]) {
   claim if not (changes.has(:jam) and changes.has(:unjam)) {
     setup.is_jammed_after(changes)
       == (changes.has(:jam) or (setup.jammed_at is not none and not changes.has(:unjam)))
-  }
-}
-
-// Whether the two bays' sensors give the same figures, and the grower has given the same orders.
-spec fn look_alike(one: Bay, other: Bay) -> Bool {
-  one.setup.overrides == other.setup.overrides and every sensor: Sensor {
-    one.reading(sensor).temperature == other.reading(sensor).temperature
-      and one.reading(sensor).humidity == other.reading(sensor).humidity
-  }
-}
-
-// The controller is never told the truth. For as long as a bay has looked alike in two weeks, it
-// decides alike, whatever the true climate is and whichever sensors or vents are faulty.
-pub proof fn controller_is_blind_to_the_truth(one: Week, other: Week, crop: Crop, minute: Minute) {
-  require minute <= one.now and minute <= other.now
-  require every earlier in 0..=minute {
-    look_alike(bay_at(one, crop, earlier), bay_at(other, crop, earlier))
-  }
-
-  claim identical(bay_at(one, crop, minute).decision, bay_at(other, crop, minute).decision)
-
-  memory_is_the_bays_own(one, crop, minute)
-  memory_is_the_bays_own(other, crop, minute)
-  prove look_alike(bay_at(one, crop, minute), bay_at(other, crop, minute))
-  told_alike(bay_at(one, crop, minute), bay_at(other, crop, minute))
-  if minute > 0 {
-    controller_is_blind_to_the_truth(one, other, crop, minute - 1)
   }
 }
 

@@ -138,8 +138,8 @@ proof fn acting_keeps_earlier_events(actions: [Event], added: Event, minute: Int
   )
 }
 
-// The same actions always give the same week, however its clock was moved and whenever they were
-// made. Saving and going back both depend on this.
+// The same actions always give the same week, however its clock was moved. Saving and going back
+// both depend on this.
 pub proof fn same_actions_give_the_same_week(one: Week, other: Week, minute: Minute) {
   require identical(one.actions, other.actions)
   require minute <= one.now and minute <= other.now
