@@ -107,6 +107,17 @@ test "a damaged save opens a fresh week" {
   }
 }
 
+test "a saved override whose level is out of range isn't run" {
+  tab = open_tab("/")
+  start_override(tab, "heat", 35, 60)
+  saved = tab.stored(:local, "greenhouse") else panic("nothing was saved")
+  for (level, shown) in [("100", "100%"), ("101", "Off"), ("-1", "Off")] {
+    tab.store(:local, "greenhouse", saved.replace("35", level))
+    tab.reload()
+    expect text_of(tab, ".device-heat .level") == shown
+  }
+}
+
 test "two tabs each play their own week, and the last to change is saved" {
   (first, second) = (open_tab("/"), open_tab("/"))
   first.click("Play")
