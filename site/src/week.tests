@@ -93,6 +93,17 @@ test "behind frozen sensors, the controller notices neither a jam nor the cold t
     < sound.at(evening).bay(:seedlings).truth.climate.temperature
 }
 
+test "mist stops before the leaves are wet, though the air is warming faster than they are" {
+  dawn = clock.at(:thursday, 5)
+  var week = Week(dawn, [])
+  week.act(:cucumbers, :override(:mist, Override { level: 100, until: dawn + 240 }))
+  week.go_to(dawn + 240)
+  for minute in dawn..=week.now {
+    bay = week.at(minute).bay(:cucumbers)
+    expect bay.running.mist == 0 or not bay.truth.climate.is_wet()
+  }
+}
+
 // The rest of this file checks the brief's rules from the outside, with its own arithmetic.
 
 type MinuteOfDay = Int where 0 <= it < 1440
