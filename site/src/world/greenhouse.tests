@@ -1,4 +1,4 @@
-import ../control/equipment { Device }
+import ../control/equipment { Device, PerDevice }
 import ../control/overrides { Override }
 import ../control/voting { Sensor }
 import ../units { Percent }
@@ -29,6 +29,57 @@ test "left alone, no leaf is ever wet in a bay that isn't flagged" {
   }
 
   expect house.tally(:lettuce).wet_minutes > 0
+}
+
+type Hour = Int where 0 <= it < 24
+type Fault = sound | frozen | drifting
+
+table Setting | level: Percent? {
+  full        | 100
+  off         | 0
+  half        | 50
+  automatic   | none
+}
+
+// The settings that every bay is given, for an hour each.
+type Shifts = List<PerDevice<Setting>> where 1 <= it.size <= 6
+
+fn changes_to(settings: PerDevice<Setting>) -> List<Change> {
+  Device.all.map(device => match settings.get(device).level {
+    some(level) => Change.override(device, Override { level, until: clock.last_minute })
+    none => Change.release(device)
+  })
+}
+
+fn in_every_bay(minute: Int, change: Change) -> List<Event> {
+  Crop.all.map(crop => Event { minute: clock.within_week(minute), crop, change })
+}
+
+test "with two sound sensors, wet leaves are flagged and unmisted however the devices are set" (
+  hour: Hour,
+  shifts: Shifts,
+  third: Sensor,
+  fault: Fault,
+) {
+  set_time_limit(120s)
+  start = clock.at(clock.Day.all[each(0..7)], hour)
+  var events: List<Event> = match fault {
+    :sound => []
+    :frozen => in_every_bay(start, :freeze(third))
+    :drifting => in_every_bay(start, :drift(third))
+  }
+
+  for i, settings in shifts {
+    for change in changes_to(settings) { events += in_every_bay(start + i * clock.hour, change) }
+  }
+
+  var house = Greenhouse(events)
+  while house.minute < clock.within_week(start + 8 * clock.hour) {
+    house = house.next(events)
+    for bay in house.bays {
+      expect not bay.truth.climate.is_wet() or (bay.is_flagged() and bay.running.mist == 0)
+    }
+  }
 }
 
 test "each bay shares its air with the bays beside it, and the two ends don't meet" {
