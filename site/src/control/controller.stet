@@ -21,6 +21,7 @@ pub data Inputs {
 pub data Memory {
   vote: Vote = Vote {},
   risk: dew.Risk = :dry,
+  leaf: dew.Thousandths? = none,
   wanted: Plan = equipment.for_all(Choice {}),
   shade: Percent = 0,
 }
@@ -65,7 +66,8 @@ pub fn decide(inputs: Inputs, memory: Memory) -> Decision {
   // The vote, the dew watch and the plan each carry on from memory, and the last two go by the air
   // that the vote believes.
   claim result.vote == memory.vote.next(inputs.readings)
-  claim watch == dew.watch(memory.risk, result.situation.air, inputs.outdoors, memory.shade)
+  claim watch
+    == dew.watch(memory.risk, memory.leaf, result.situation.air, inputs.outdoors, memory.shade)
   claim result.wanted == plan.make(result.situation, memory.wanted)
   claim (watch.risk == :flagged)
     == (watch.margin() <= 1.0 or (memory.risk == :flagged and watch.margin() < 2.0))
@@ -87,7 +89,7 @@ pub fn decide(inputs: Inputs, memory: Memory) -> Decision {
     crop: inputs.crop,
     air,
     is_split: vote.is_split(inputs.readings),
-    dew: dew.watch(memory.risk, air, inputs.outdoors, memory.shade),
+    dew: dew.watch(memory.risk, memory.leaf, air, inputs.outdoors, memory.shade),
     outdoors: inputs.outdoors,
   }
 
@@ -116,9 +118,16 @@ fn Inputs.override_or(self, device: Device, wanted: Choice) -> Choice {
 
 pub fn Decision.memory(self) -> Memory {
   claim result.vote == @vote and result.risk == @situation.dew.risk
+  claim result.leaf == @situation.dew.unrounded_leaf
   claim result.wanted == @wanted and result.shade == @orders.shade.level
 
-  Memory { vote: @vote, risk: @situation.dew.risk, wanted: @wanted, shade: @orders.shade.level }
+  Memory {
+    vote: @vote,
+    risk: @situation.dew.risk,
+    leaf: @situation.dew.unrounded_leaf,
+    wanted: @wanted,
+    shade: @orders.shade.level,
+  }
 }
 
 // An outvoted sensor has no say: put any other outvoted reading in its place, and the orders are

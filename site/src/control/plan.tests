@@ -8,13 +8,21 @@ fn tomatoes(temperature: Tenths, humidity: Tenths = 60.0, sun: Int = 200) -> Sit
     crop: :tomatoes,
     air: Reading { temperature, humidity },
     is_split: false,
-    dew: dew.Watch { leaf: temperature, dew_point: 5.0, risk: :dry },
+    dew: dew.Watch {
+      leaf: temperature,
+      unrounded_leaf: dew.Thousandths.units(100 * temperature.units),
+      dew_point: 5.0,
+      risk: :dry,
+    },
     outdoors: Outdoors { sun },
   }
 }
 
 fn damp(situation: Situation) -> Situation {
-  Situation { ..situation, dew: dew.Watch { leaf: 16.5, dew_point: 15.0, risk: :damp } }
+  Situation {
+    ..situation,
+    dew: dew.Watch { leaf: 16.5, unrounded_leaf: 16.5, dew_point: 15.0, risk: :damp },
+  }
 }
 
 expect make(tomatoes(20.0), idle) == idle

@@ -7,7 +7,7 @@ test "the belief is the mean of the two sensors that count" {
   tab = open_tab("/")
   expect text_of(tab, ".voter h3") == "A counts | B is left out | C counts"
   expect text_of(tab, ".voter .badge") == "Working | Frozen | Working"
-  expect text_of(tab, ".reading") == "24.5 °C | 54.8% | 17.4 °C | 79.6% | 24.5 °C | 54.1%"
+  expect text_of(tab, ".reading") == "24.5 °C | 54.8% | 17.4 °C | 79.2% | 24.5 °C | 54.1%"
   expect text_of(tab, ".tab-tomatoes .belief") == "24.5 °C · 54.4%"
   expect text_of(tab, ".verdict")
     == "A and C agree and B doesn't, so the controller averages those two."

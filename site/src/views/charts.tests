@@ -74,7 +74,7 @@ test "pointing at a chart looks back, but never ahead" {
 
 test "each sensor has its own line, over the crop's range and the flag zone" {
   tab = open_tab("/")
-  for i, humidity in ["54.80", "79.60", "54.10"] {
+  for i, humidity in ["54.80", "79.20", "54.10"] {
     // Only the truth, the belief and the cursor are drawn after the sensors.
     line = ".chart-humidity .line.sensor:nth-last-child({6 - i})"
     expect path_of(tab, line).ends_with("L660 {humidity}")

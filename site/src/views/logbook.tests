@@ -53,5 +53,5 @@ test "the journal can be searched" {
   tab.type(css(".journal input[type=search]"), "voted")
   wait(1s)
   expect text_of(tab, ".entry")
-    == "Sensor B was voted out. It read 17.4 °C and 79.6%, against 19.0 °C and 80.8%."
+    == "Sensor B was voted out. It read 17.4 °C and 79.2%, against 19.0 °C and 77.0%."
 }

@@ -75,7 +75,7 @@ test "with two sound sensors, wet leaves are flagged and unmisted however the de
 
   var house = Greenhouse(events)
   while house.minute < clock.within_week(start + 8 * clock.hour) {
-    house = house.next(events)
+    house = house.next(events.filter(event => event.minute == house.minute + 1))
     for bay in house.bays {
       expect not bay.truth.climate.is_wet() or (bay.is_flagged() and bay.running.mist == 0)
     }
