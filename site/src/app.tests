@@ -129,6 +129,15 @@ test "two tabs each play their own week, and the last to change is saved" {
   expect time_shown(open_tab("/")) == "Monday 12:00"
 }
 
+test "looking at a bay in one tab doesn't erase a change that was made in another" {
+  (first, second) = (open_tab("/"), open_tab("/"))
+  first.click("Jam vent")
+  second.click(css(".tab-lettuce"))
+  first.reload()
+  first.click(css(".tab-tomatoes"))
+  expect first.is_visible("Free vent")
+}
+
 test "the page fits a phone, a tablet and a small laptop" {
   tab = open_tab("/")
   for width in [360, 768, 1024] {
