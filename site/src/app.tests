@@ -1,4 +1,5 @@
 import test_tabs { BrowserTab, css, open_tab, wait }
+import ./clock
 import ./helpers { slide_to, start_override, text_of, time_shown }
 
 with test_tabs
@@ -136,6 +137,43 @@ test "looking at a bay in one tab doesn't erase a change that was made in anothe
   first.reload()
   first.click(css(".tab-tomatoes"))
   expect first.is_visible("Free vent")
+}
+
+type Side = left | right
+type TabStep = change | look | step | play | reload
+type TabSteps = List<(Side, TabStep)> where 3 <= it.size <= 6
+
+test "whatever two tabs do, a change is lost only to a later one at an earlier minute" (
+  steps: TabSteps,
+) {
+  set_time_limit(120s)
+  both = [open_tab("/"), open_tab("/")]
+  var kept = List<(Int, Text)>()
+  for i, (side, step) in steps {
+    tab = both[Int(side)]
+    match step {
+      :change => {
+        now = tab.value("Time in the week").to_int() else panic("the slider has no minute")
+        start_override(tab, "shade", 5 * i, 1)
+        kept.retain(((minute, _)) => minute <= now)
+        kept.push((now, "Shade overridden to {5 * i}% until {clock.stamp(now + 1)}."))
+      }
+      :look => tab.click(css(if i % 2 == 0 { ".tab-lettuce" } else { ".tab-seedlings" }))
+      :step => tab.click("+1 min")
+      :play => {
+        tab.click("Play")
+        wait(150ms)
+        tab.click("Pause")
+      }
+      :reload => tab.reload()
+    }
+  }
+
+  next_visit = open_tab("/")
+  next_visit.click("+1 h")
+  next_visit.type(css(".journal input[type=search]"), "overridden")
+  wait(1s)
+  expect text_of(next_visit, ".entry") == kept.reversed().map(change => change.1).join(" | ")
 }
 
 test "the page fits a phone, a tablet and a small laptop" {
