@@ -1,4 +1,5 @@
-import test_tabs { BrowserTab, css, open_tab, wait }
+import random
+import test_tabs { BrowserTab, css, open_blank_tab, open_tab, wait }
 import ./clock
 import ./helpers { slide_to, start_override, text_of, time_shown }
 
@@ -99,10 +100,40 @@ test "a reload brings back the same week, with its later changes" {
   expect tab.is_visible("Free vent")
 }
 
+test "an experiment and a fresh start are saved too" {
+  tab = open_tab("/")
+  tab.click("Jam a vent before the frost")
+  tab.reload()
+  expect time_shown(tab) == "Monday 15:00" and tab.is_visible("Free vent")
+  tab.click("Start over")
+  tab.reload()
+  slide_to(tab, :monday, 15, 0)
+  expect tab.is_visible("Jam vent")
+}
+
+test "a week that was saved with no bookmark opens where it was left" {
+  tab = open_blank_tab()
+  tab.store(
+    :local,
+    "greenhouse",
+    `{"now":90,"crop":"lettuce","actions":[{"minute":80,"crop":"lettuce","change":"jam"}]}`,
+  )
+  tab.visit("/")
+  expect time_shown(tab) == "Monday 01:30" and tab.is_visible("Free vent")
+}
+
+test "a save that's damaged from outside doesn't empty the week that's open" {
+  tab = open_tab("/")
+  tab.click("Jam vent")
+  tab.store(:local, "greenhouse", "nonsense")
+  expect tab.is_visible("Free vent")
+}
+
 test "a damaged save opens a fresh week" {
   tab = open_tab("/")
-  for damaged in ["nonsense", `{"now": 99999}`] {
+  for damaged in ["nonsense", `{"now": 99999, "crop": "lettuce"}`] {
     tab.store(:local, "greenhouse", damaged)
+    tab.store(:local, "greenhouse-bookmark", damaged)
     tab.reload()
     expect time_shown(tab) == "Monday 11:00"
   }
@@ -119,15 +150,16 @@ test "a saved override whose level is out of range isn't run" {
   }
 }
 
-test "two tabs each play their own week, and the last to change is saved" {
+test "two tabs share their changes but not their clocks, and the last clock to move is saved" {
   (first, second) = (open_tab("/"), open_tab("/"))
   first.click("Play")
   second.click("Jam vent")
   wait(1050ms)
   first.click("Pause")
-  expect time_shown(first) == "Monday 12:00" and first.is_visible("Jam vent")
+  expect time_shown(first) == "Monday 12:00" and first.is_visible("Free vent")
   expect time_shown(second) == "Monday 11:00" and second.is_visible("Free vent")
-  expect time_shown(open_tab("/")) == "Monday 12:00"
+  third = open_tab("/")
+  expect time_shown(third) == "Monday 12:00" and third.is_visible("Free vent")
 }
 
 test "looking at a bay in one tab doesn't erase a change that was made in another" {
@@ -139,19 +171,18 @@ test "looking at a bay in one tab doesn't erase a change that was made in anothe
   expect first.is_visible("Free vent")
 }
 
-type Side = left | right
 type TabStep = change | look | step | play | reload
-type TabSteps = List<(Side, TabStep)> where 3 <= it.size <= 6
 
-test "whatever two tabs do, a change is lost only to a later one at an earlier minute" (
-  steps: TabSteps,
-) {
+// A page is too slow to open for 200 generated inputs, so this draws its own steps.
+test "whatever two tabs do, a change is lost only to a later one at an earlier minute" {
   set_time_limit(120s)
+  var rng = random.new(each(1, 2, 3, 4, 5, 6))
   both = [open_tab("/"), open_tab("/")]
   var kept = List<(Int, Text)>()
-  for i, (side, step) in steps {
-    tab = both[Int(side)]
-    match step {
+  for tab in both { slide_to(tab, :monday, 0, 0) }
+  for i in 0..16 {
+    tab = both[rng.below(2)]
+    match TabStep.all[rng.below(TabStep.all.size)] {
       :change => {
         now = tab.value("Time in the week").to_int() else panic("the slider has no minute")
         start_override(tab, "shade", 5 * i, 1)

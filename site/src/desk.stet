@@ -6,7 +6,7 @@ import ./clock { Minute }
 import ./control/crops { Crop }
 import ./control/equipment { Device }
 import ./experiments { Experiment }
-import ./saved { Saved, opening_minute }
+import ./saved { Bookmark, Saved, opening_minute }
 import ./week { Week }
 import ./world/bay { Change }
 
@@ -18,12 +18,15 @@ pub table Speed | label: Str | minutes_a_tick: Int {
   fast          | "4 h/s"    | 24
 }
 
-live slot = storage.slot("greenhouse", Saved {})
+live slot = storage.slot("greenhouse", Saved {}, on.outside_change: follow_other_tab())
 
-pub var week = Week(@slot.value.now, @slot.value.actions)
+live bookmark =
+  storage.slot("greenhouse-bookmark", Bookmark { now: @slot.value.now, crop: @slot.value.crop })
+
+pub var week = Week(@bookmark.value.now, @slot.value.actions)
 pub var is_playing = false
 pub var speed = Speed.steady
-pub var crop = @slot.value.crop
+pub var crop = @bookmark.value.crop
 
 // The clock waits while an override is being filled in, so that the end it states stays true.
 pub var overriding: Device? = none
@@ -40,10 +43,19 @@ task run_clock {
   }
 }
 
-task save {
-  restart on @week.now, @week.actions, @crop
+task save_bookmark {
+  restart on @week.now, @crop
 
-  @slot.set(Saved { now: @week.now, crop: @crop, actions: @week.actions })
+  @bookmark.set(Bookmark { now: @week.now, crop: @crop })
+}
+
+fn save_actions() { @slot.set(Saved { ..@slot.value, actions: @week.actions }) }
+
+// A tab that kept its own actions would erase the other's at its next change.
+fn follow_other_tab() {
+  if @slot.found is some(found) and found.actions != @week.actions {
+    @week = Week(@week.now, found.actions)
+  }
 }
 
 pub fn go_to(minute: Int) {
@@ -71,6 +83,7 @@ pub fn choose(chosen: Crop) { @crop = chosen }
 pub fn act(change: Change) {
   dropped = @week.actions_ahead()
   @week.act(@crop, change)
+  save_actions()
   if dropped > 0 {
     toasts.show(
       "The week takes a new course from here, without your {dropped.with_noun("later change", "later changes")}."
@@ -86,6 +99,7 @@ pub action start_over() {
 
   if await may_discard_changes() {
     @week = Week(opening_minute, [])
+    save_actions()
     @is_playing = false
   }
 }
@@ -95,6 +109,7 @@ pub action run(experiment: Experiment) {
 
   if not await may_discard_changes() { return }
   @week = Week(experiment.minute, experiment.actions())
+  save_actions()
   @crop = experiment.crop
 
   // An experiment with no changes is a challenge, and waits for the grower's move.

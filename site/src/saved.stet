@@ -8,5 +8,12 @@ import ./world/greenhouse { Event }
 // By now there's something on the charts, and a frozen sensor has been voted out.
 pub const opening_minute: Minute = clock.at(:monday, 11)
 
+// `now` and `crop` stand in while there's no Bookmark, which older versions of the page didn't
+// save.
 pub data Saved { now: Minute = opening_minute, crop: Crop = :tomatoes, actions: List<Event> = [] }
 pub Saved is Json
+
+// Where the grower last looked. A tab that's playing saves this ten times a second, so it has its
+// own key, where it can't overwrite an action that another tab has just saved.
+pub data Bookmark { now: Minute, crop: Crop }
+pub Bookmark is Json
