@@ -150,6 +150,17 @@ test "a saved override whose level is out of range isn't run" {
   }
 }
 
+test "a saved override that would end after the week isn't run" {
+  tab = open_tab("/")
+  start_override(tab, "heat", 35, 60)
+  saved = tab.stored(:local, "greenhouse") else panic("nothing was saved")
+  for (until, shown) in [("10079", "35%"), ("10080", "Off"), ("10800", "Off")] {
+    tab.store(:local, "greenhouse", saved.replace("720", until))
+    tab.reload()
+    expect text_of(tab, ".device-heat .level") == shown
+  }
+}
+
 test "two tabs share their changes but not their clocks, and the last clock to move is saved" {
   (first, second) = (open_tab("/"), open_tab("/"))
   first.click("Play")
