@@ -26,13 +26,14 @@ pub fn at(on_day: Day, hours: Int, minutes: Int = 0) -> Minute {
 
 pub fn within_week(minute: Int) -> Minute { minute.clamp(0, last_minute) }
 
-pub fn day_of(minute: Int) -> Day { Day.all[minute.floor_div(day).floor_mod(7)] }
+pub fn day_of(minute: Minute) -> Day { Day.all[minute / day] }
 
-pub fn time_text(minute: Int) -> Text {
+pub fn time_text(minute: Minute) -> Text {
   "{(minute % day / hour).zero_pad(2)}:{(minute % hour).zero_pad(2)}"
 }
 
-pub fn stamp(minute: Int) -> Text { "{day_of(minute).short} {time_text(minute)}" }
+// A time outside the week can't be stamped, since it would read as one inside it.
+pub fn stamp(minute: Minute) -> Text { "{day_of(minute).short} {time_text(minute)}" }
 
 pub fn duration_text(minutes: Int) -> Text {
   if minutes < hour { return "{minutes} min" }
