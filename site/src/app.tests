@@ -161,6 +161,16 @@ test "a saved override that would end after the week isn't run" {
   }
 }
 
+test "an override that was saved at version 1 still runs, if it ends within the week" {
+  tab = open_tab("/")
+  saved = `{"actions":[{"minute":660,"crop":"tomatoes","change":{"override":["heat",{"level":35,"until":720}]}}]}`
+  for (until, shown) in [("720", "Override: 35%, 1 h left"), ("10800", "")] {
+    tab.store(:local, "greenhouse", saved.replace("720", until))
+    tab.reload()
+    expect text_of(tab, ".override span") == shown
+  }
+}
+
 test "two tabs share their changes but not their clocks, and the last clock to move is saved" {
   (first, second) = (open_tab("/"), open_tab("/"))
   first.click("Play")

@@ -11,7 +11,7 @@ pub const opening_minute: Minute = clock.at(:monday, 11)
 // `now` and `crop` stand in while there's no Bookmark, which older versions of the page didn't
 // save.
 pub data Saved { now: Minute = opening_minute, crop: Crop = :tomatoes, actions: List<Event> = [] }
-pub Saved is Json
+pub Saved is Json { is_saved = true }
 
 // Where the grower last looked. A tab that's playing saves this ten times a second, so it has its
 // own key, where it can't overwrite an action that another tab has just saved.

@@ -1,5 +1,6 @@
 // What the controller would like each device to do, before overrides and safety locks have a say.
 // A device that's running carries on past the point where it started, so that it doesn't chatter.
+import ../clock { Minute }
 import ../units { Percent, Tenths }
 import ./crops { Crop }
 import ./dew
@@ -17,7 +18,7 @@ pub type Reason =
   | dry_air
   | near_dew
   | split_vote
-  | overridden(until: Int)
+  | overridden(until: Minute)
   | wind_lock
   | dew_lock
 
