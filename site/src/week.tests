@@ -60,6 +60,15 @@ test "a mishap happens whatever was done before it, and can be mended in its own
   expect week.at(freezing).bay(:tomatoes).health(:b) == :sound
 }
 
+test "Tuesday's mishap doesn't mend a sensor that the grower set drifting" {
+  var week = Week(clock.at(:monday, 11), [])
+  week.act(:cucumbers, :drift(:c))
+  week.go_to(clock.at(:tuesday, 22))
+  bay = week.at(week.now).bay(:cucumbers)
+  expect (F64(bay.reading(:c).temperature) - bay.truth.climate.temperature).is_near(8.0, 0.3)
+  expect bay.decision.vote.left_out == Sensor.c
+}
+
 test "heating one bay warms the next more than the far one" {
   var heated = Week(0, [])
   heated.act(:seedlings, :override(:heat, Override { level: 100, until: 9 }))
