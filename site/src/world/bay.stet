@@ -47,6 +47,7 @@ pub type Bay {
   // The controller was told the right time, weather, overrides and crop, and what the sensors read.
   claim @decision.inputs.minute == @truth.minute and @decision.inputs.outdoors == @truth.outdoors
   claim @decision.inputs.overrides == @setup.overrides and @decision.inputs.crop == @truth.crop
+  claim sensors.read_all(@setup.sensors, @truth.climate, @truth.crop, @truth.minute) returns _
   claim @decision.inputs.readings
     == sensors.read_all(@setup.sensors, @truth.climate, @truth.crop, @truth.minute)
   // The equipment does as it's ordered, apart from a jammed vent, which is where it stuck.
@@ -149,6 +150,9 @@ fn Bay.setup_after(self, change: Change) -> Setup {
     else => @setup.jammed_at
   }
 
+  // Breaking a part in the way that it's already broken leaves it as it is.
+  claim if @has_fault(change) { identical(result, @setup) }
+
   var setup = @setup
   match change {
     :override(device, override) => setup.overrides.set(device, override)
@@ -161,6 +165,15 @@ fn Bay.setup_after(self, change: Change) -> Setup {
   }
 
   setup
+}
+
+spec fn Bay.has_fault(self, change: Change) -> Bool {
+  match change {
+    :jam => @is_jammed()
+    :freeze(sensor) => @health(sensor) is :frozen(_)
+    :drift(sensor) => @health(sensor) is :drifting(_)
+    :override(_, _) | :release(_) | :unjam | :repair(_) => false
+  }
 }
 
 pub fn Bay.crop(self) -> Crop { @truth.crop }
