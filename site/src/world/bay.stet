@@ -160,7 +160,9 @@ fn Bay.setup_after(self, change: Change) -> Setup {
     :jam => setup.jammed_at = @running.vents
     :unjam => setup.jammed_at = none
     :freeze(sensor) => setup.sensors[Int(sensor)] = :frozen(@reading(sensor))
-    :drift(sensor) => setup.sensors[Int(sensor)] = :drifting(@truth.minute)
+    :drift(sensor) => if @health(sensor) is not :drifting(_) {
+      setup.sensors[Int(sensor)] = :drifting(@truth.minute)
+    }
     :repair(sensor) => setup.sensors[Int(sensor)] = :sound
   }
 
