@@ -108,6 +108,11 @@ pub fn Vote.next(self, readings: Readings) -> Vote {
 
 // The middle one of three readings, or the mean of the two that still count.
 pub fn Vote.belief(self, readings: Readings) -> Reading {
+  claim @is_central(
+    result.temperature, readings.a.temperature, readings.b.temperature, readings.c.temperature,
+  )
+  claim @is_central(result.humidity, readings.a.humidity, readings.b.humidity, readings.c.humidity)
+
   if @left_out is some(sensor) {
     (left, right) = sensor.neighbors()
     return mean(readings.from(left), readings.from(right))
@@ -118,6 +123,17 @@ pub fn Vote.belief(self, readings: Readings) -> Reading {
     temperature: median(a.temperature, b.temperature, c.temperature),
     humidity: median(a.humidity, b.humidity, c.humidity),
   }
+}
+
+// Whether this is the mean of the two figures that count, to a tenth, or the middle one of three.
+spec fn Vote.is_central(self, believed: Tenths, a: Tenths, b: Tenths, c: Tenths) -> Bool {
+  figures = [a, b, c]
+  if @left_out is some(sensor) {
+    return -0.1 <= believed * 2 - (a + b + c - figures[Int(sensor)]) <= 0.1
+  }
+
+  figures.count(figure => figure < believed) <= 1
+    and figures.count(figure => figure > believed) <= 1
 }
 
 // Whether no two of the sensors that count agree, so that the belief is only a guess.
