@@ -79,6 +79,11 @@ pub fn Bay.new(truth: Truth, setup: Setup, memory: Memory, changes: [Change]) ->
     result.is_jammed() and result.running.vents == if truth.outdoors.wind >= 40 { 0 } else { level }
   }
 
+  // A vent that has just jammed is at the level that it was ordered to.
+  claim if setup.has_just_jammed(changes) {
+    result.running.vents == result.decision.orders.vents.level
+  }
+
   var bay = settle(truth, setup, memory)
   for done, change in changes {
     invariant every device: Device {
@@ -86,8 +91,19 @@ pub fn Bay.new(truth: Truth, setup: Setup, memory: Memory, changes: [Change]) ->
     }
 
     invariant bay.is_jammed() == setup.is_jammed_after(changes[..done])
+    invariant if setup.has_just_jammed(changes[..done]) {
+      bay.running.vents == bay.decision.orders.vents.level
+    }
 
+    invariant if setup.jammed_at is some(level) and not changes.has(:unjam) {
+      bay.setup.jammed_at == if truth.outdoors.wind >= 40 { 0 } else { level }
+    }
+
+    invariant identical(bay.truth, truth) and bay.decision.follows(memory)
+
+    spec before = bay
     bay = settle(truth, bay.setup_after(change), memory)
+    prove if change == :jam { identical(bay.decision.inputs, before.decision.inputs) }
   }
 
   bay
@@ -106,6 +122,10 @@ pub spec fn Setup.is_jammed_after(self, changes: [Change]) -> Bool {
     some(change) => change == :jam
     none => @jammed_at is not none
   }
+}
+
+pub spec fn Setup.has_just_jammed(self, changes: [Change]) -> Bool {
+  changes.last() == Change.jam and not @is_jammed_after(changes[..changes.size - 1])
 }
 
 fn settle(truth: Truth, setup: Setup, memory: Memory) -> Bay {

@@ -15,6 +15,11 @@ test "a jammed vent stays where it was, until it's freed" {
   expect later(ignoring, mild(51), changes: [:unjam]).running.vents == 0
 }
 
+test "nothing else that's done in a jam's own minute moves the vent" (changes: List<Change>) {
+  afterward = changes.filter(change => change != :unjam)
+  expect Bay(mild(0), Setup {}, Memory {}, [open_wide, :jam] + afterward).running.vents == 100
+}
+
 test "high wind drops a jammed vent shut, and it can't reopen" {
   jammed = Bay(mild(0), Setup {}, Memory {}, [open_wide, :jam])
   latched = later(jammed, mild(1, wind: 40))
