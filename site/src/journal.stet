@@ -24,7 +24,7 @@ type Note = (Kind, Text)
 
 pub fn entries(before: Frozen<Greenhouse>?, now: Greenhouse, actions: [Event]) -> List<Entry> {
   minute = now.minute
-  var found = changes(mishaps, minute, :hardware) + changes(actions, minute, :grower)
+  var found = changes(mishaps(), minute, :hardware) + changes(actions, minute, :grower)
   earlier = before else return found
 
   if wind_note(earlier.value, now) is some((kind, text)) {

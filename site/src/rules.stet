@@ -175,7 +175,7 @@ spec fn is_the_controllers(bay: Bay, device: Device) -> Bool {
 // Whether the grower, or one of the week's mishaps, makes this change.
 spec fn happens(week: Week, crop: Crop, minute: Minute, change: Change) -> Bool {
   event = Event { minute, crop, change }
-  mishaps.has(event) or week.actions.has(event)
+  mishaps().has(event) or week.actions.has(event)
 }
 
 // A vent is jammed from a jam in its own bay until it's freed, and meanwhile only high wind moves
@@ -289,7 +289,7 @@ proof fn last_word_is_the_last_change(actions: [Event], place: Int, device: Devi
   prove identical(actions, earlier + [actions[place]] + later)
   prove identical(
     changes_for(truth, events)[..],
-    own_changes(mishaps, truth) + own_changes(actions, truth),
+    own_changes(mishaps(), truth) + own_changes(actions, truth),
   )
   own_changes_join(earlier, [actions[place]], truth)
   own_changes_join(earlier + [actions[place]], later, truth)
@@ -300,7 +300,7 @@ proof fn last_word_is_the_last_change(actions: [Event], place: Int, device: Devi
 
   prove every change in own_changes(later, truth) { not change.is_for(device) }
   last_of_its_kind(
-    own_changes(mishaps, truth) + own_changes(earlier, truth),
+    own_changes(mishaps(), truth) + own_changes(earlier, truth),
     actions[place].change,
     own_changes(later, truth),
     device,
@@ -337,7 +337,7 @@ proof fn override_carries_on(week: Week, crop: Crop, device: Device, minute: Min
     == if minute == 0 { none } else { bay_at(week, crop, minute - 1).setup.overrides.get(device) }
 
   if minute == 0 { bay_starts_afresh(week, crop) } else { bay_carries_on(week, crop, minute) }
-  prove every mishap in mishaps { not mishap.change.is_for(device) }
+  prove every mishap in mishaps() { not mishap.change.is_for(device) }
   prove every change in changes_for(
     bay_at(week, crop, minute).truth,
     events_at(minute, week.actions),

@@ -45,8 +45,8 @@ pub fn overall(scores: [Score]) -> Overall {
 
 // How the week ends if the grower touches nothing.
 pub fn hands_off() -> Overall {
-  var house = Greenhouse(mishaps)
-  while house.minute < clock.last_minute { house = house.next(mishaps) }
+  var house = Greenhouse(mishaps())
+  while house.minute < clock.last_minute { house = house.next(mishaps()) }
   overall(by_bay(house))
 }
 

@@ -101,7 +101,8 @@ fn play(
 
 // A minute's mishaps come before the grower's actions.
 pub fn events_at(minute: Int, actions: [Event]) -> List<Event> {
-  mishaps.filter(event => event.minute == minute) + actions.filter(event => event.minute == minute)
+  mishaps().filter(event => event.minute == minute)
+    + actions.filter(event => event.minute == minute)
 }
 
 // Whether each minute is what its events make of the one before. The physics isn't proved free of

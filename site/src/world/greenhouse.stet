@@ -11,7 +11,7 @@ import ./weather
 pub data Event { minute: Minute, crop: Crop, change: Change }
 
 // What goes wrong even if the grower touches nothing, and when it's mended.
-pub const mishaps: List<Event> = [
+const scheduled_mishaps: List<Event> = [
   Event { minute: clock.at(:monday, 5), crop: :tomatoes, change: :freeze(:b) },
   Event { minute: clock.at(:tuesday, 8), crop: :tomatoes, change: :repair(:b) },
   Event { minute: clock.at(:tuesday, 21), crop: :cucumbers, change: :drift(:c) },
@@ -21,6 +21,9 @@ pub const mishaps: List<Event> = [
   Event { minute: clock.at(:saturday, 13), crop: :lettuce, change: :freeze(:a) },
   Event { minute: clock.at(:sunday, 10), crop: :lettuce, change: :repair(:a) },
 ]
+
+// package.stet can keep the controller from calling a function, but not from reading a constant.
+pub fn mishaps() -> [Event] { scheduled_mishaps }
 
 pub type Greenhouse {
   pub readonly minute: Minute,

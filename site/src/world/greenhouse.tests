@@ -4,9 +4,9 @@ import ../control/voting { Sensor }
 import ../units { Percent }
 
 test "left alone, the controller drops each faulty sensor and no other, and is never misled" {
-  var house = Greenhouse(mishaps), dropped = List<(Crop, Sensor)>()
+  var house = Greenhouse(mishaps()), dropped = List<(Crop, Sensor)>()
   while house.minute < clock.last_minute {
-    later = house.next(mishaps)
+    later = house.next(mishaps())
     for crop in Crop.all {
       sensor = later.bay(crop).decision.vote.left_out else continue
       if house.bay(crop).decision.vote.left_out != sensor { dropped.push((crop, sensor)) }
@@ -22,9 +22,9 @@ test "left alone, the controller drops each faulty sensor and no other, and is n
 }
 
 test "left alone, no leaf is ever wet in a bay that isn't flagged" {
-  var house = Greenhouse(mishaps)
+  var house = Greenhouse(mishaps())
   while house.minute < clock.last_minute {
-    house = house.next(mishaps)
+    house = house.next(mishaps())
     expect house.bays.all(bay => bay.is_flagged() or not bay.truth.climate.is_wet())
   }
 
