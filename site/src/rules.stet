@@ -337,13 +337,22 @@ proof fn override_carries_on(week: Week, crop: Crop, device: Device, minute: Min
     == if minute == 0 { none } else { bay_at(week, crop, minute - 1).setup.overrides.get(device) }
 
   if minute == 0 { bay_starts_afresh(week, crop) } else { bay_carries_on(week, crop, minute) }
-  prove every mishap in mishaps() { not mishap.change.is_for(device) }
-  prove every change in changes_for(
-    bay_at(week, crop, minute).truth,
-    events_at(minute, week.actions),
-  ) {
-    not change.is_for(device)
+  truth = bay_at(week, crop, minute).truth
+  prove truth.minute == minute and truth.crop == crop
+  no_change_arrives(week.actions, truth, device)
+}
+
+proof fn no_change_arrives(actions: [Event], truth: Truth, device: Device) {
+  spec changes = changes_for(truth, events_at(truth.minute, actions))
+
+  require every action in actions {
+    action.minute != truth.minute or not concerns(action, truth.crop, device)
   }
+
+  claim changes.filter(change => change.is_for(device)).is_empty()
+
+  prove every mishap in mishaps() { not mishap.change.is_for(device) }
+  prove every change in changes { not change.is_for(device) }
 }
 
 proof fn change_arrives(week: Week, truth: Truth, change: Change) {
