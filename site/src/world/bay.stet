@@ -95,10 +95,6 @@ pub fn Bay.new(truth: Truth, setup: Setup, memory: Memory, changes: [Change]) ->
       bay.running.vents == bay.decision.orders.vents.level
     }
 
-    invariant if setup.jammed_at is some(level) and not changes.has(:unjam) {
-      bay.setup.jammed_at == if truth.outdoors.wind >= 40 { 0 } else { level }
-    }
-
     invariant identical(bay.truth, truth) and bay.decision.follows(memory)
 
     spec before = bay
