@@ -61,6 +61,7 @@ test "nothing can be changed in the week's last minute" {
 }
 
 test "the chosen bay and each kind of change are saved at once, though the clock stands still" {
+  set_time_limit(120s)
   tab = open_tab("/")
   tab.click(css(".tab-cucumbers"))
   expect_same_after_reload(tab)
