@@ -102,6 +102,19 @@ test "a jammed vent ignores the night, until it's freed" {
   expect text_of(tab, ".device-vents .level") == "Shut"
 }
 
+test "a vent that's stuck shut isn't said to be venting" {
+  tab = open_tab("/")
+  slide_to(tab, :thursday, 12, 0)
+  tab.click("Jam vent")
+  slide_to(tab, :saturday, 13, 0)
+  expect text_of(tab, ".device-vents .level") == "Shut"
+  expect text_of(tab, ".device-vents .why")
+    == "The motor is jammed, and the vent is stuck shut. It's ordered to 100% because the air is hot, at 37.8 °C."
+  slide_to(tab, :thursday, 19, 55)
+  expect text_of(tab, ".device-vents .why")
+    == "The motor is jammed, and the vent is stuck shut. It's ordered to 45% because the air is damp, and leaves are 0.1 °C below the dew point."
+}
+
 test "changing the past says that it dropped a later change" {
   tab = open_tab("/")
   tab.click("Jam vent")
