@@ -54,3 +54,37 @@ test "an override of a jammed vent" {
   expect choice(bay, :vents)
     == "The motor is jammed, and ignores the order (50%). You set this until Mon 00:09. The controller would choose shut."
 }
+
+type Wind = Int where 0 <= it <= 60
+
+test "a jammed vent gives its place, its order and the cause, and never a working vent's story" (
+  air: Reading,
+  wind: Wind,
+  stuck: Percent,
+  overridden: Percent?,
+) {
+  changes: List<Change> = match overridden {
+    some(level) => [:override(:vents, Override { level, until: 9 })]
+    none => []
+  }
+
+  working = tomatoes(air.temperature, air.humidity, Outdoors { wind }, changes)
+  jammed = Bay(working.truth, Setup { ..working.setup, jammed_at: stuck }, Memory {}, [])
+  (text, order) = (choice(jammed, :vents), jammed.decision.orders.vents)
+
+  // A working vent's explanation opens with what it's doing.
+  expect not text.contains(choice(working, :vents).cut_text(". ").0)
+  expect not text.contains("venting") and not text.contains("letting")
+
+  place: Text = if stuck == 0 or wind >= 40 { "shut" } else { "at {stuck}%" }
+  goal: Text = if order.level == 0 { "shut" } else { "to {order.level}%" }
+  expect text.contains("stuck {place}.")
+  cause = text.cut_text("ordered {goal} because ").1 else panic("no order is given in: {text}")
+  expect match order.reason {
+    :wind_lock => cause.contains("wind is {wind} km/h")
+    :overridden(_) => cause.contains("your override") and cause.contains("Mon 00:09")
+    :hot => cause.contains("hot, at {air.temperature} °C")
+    :drying => cause.contains("the dew point")
+    else => cause.contains("neither cooling nor drying")
+  }
+}
