@@ -17,7 +17,11 @@ pub table level_text(device: Device, level: Percent) -> Text {
 // Why a device is doing what it's doing.
 pub fn choice(bay: Bay, device: Device) -> Text {
   order = bay.decision.orders.get(device)
-  var text = because(bay.decision.situation, device, order.reason)
+  var text = if device == :vents and bay.is_jammed() {
+    jammed_vent(bay)
+  } else {
+    because(bay.decision.situation, device, order.reason)
+  }
 
   if order.reason is :overridden(_) {
     wanted = bay.decision.wanted.get(device).level
@@ -26,11 +30,25 @@ pub fn choice(bay: Bay, device: Device) -> Text {
     text += " Your override gives way, and still ends at {clock.stamp(override.until)}."
   }
 
-  if device == :vents and bay.is_jammed() and order.reason != :wind_lock {
-    return "The motor is jammed, and ignores the order ({level_text(device, order.level).lower_ascii()}). {text}"
+  text
+}
+
+// `because` tells an order as it's carried out, which a jammed vent's isn't.
+fn jammed_vent(bay: Bay) -> Text {
+  (situation, order) = (bay.decision.situation, bay.decision.orders.vents)
+  place: Text = if bay.running.vents == 0 { "shut" } else { "at {bay.running.vents}%" }
+  goal: Text = if order.level == 0 { "shut" } else { "to {order.level}%" }
+  cause = match order.reason {
+    :idle => "the air, at {situation.air.temperature} °C, needs neither cooling nor drying"
+    :hot => "the air is hot, at {situation.air.temperature} °C"
+    :drying => "the air is damp, and leaves are {margin_text(situation.dew)}"
+    :overridden(until) => "of your override, which ends at {clock.stamp(until)}"
+    :wind_lock => "the wind is {situation.outdoors.wind} km/h, and {high_wind} or more latches even a jammed vent"
+    :cold | :strong_sun | :night_screen | :dry_air | :near_dew | :split_vote | :dew_lock =>
+      panic("a vent has another device's reason")
   }
 
-  text
+  "The motor is jammed, and the vent is stuck {place}. It's ordered {goal} because {cause}."
 }
 
 fn because(situation: Situation, device: Device, reason: Reason) -> Text {

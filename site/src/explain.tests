@@ -52,7 +52,15 @@ test "an override of a jammed vent" {
     :override(:vents, Override { level: 50, until: 9 }),
   ])
   expect choice(bay, :vents)
-    == "The motor is jammed, and ignores the order (50%). You set this until Mon 00:09. The controller would choose shut."
+    == "The motor is jammed, and the vent is stuck shut. It's ordered to 50% because of your override, which ends at Mon 00:09. The controller would choose shut."
+}
+
+test "a jammed vent in mild air, and in high wind" {
+  open = Change.override(:vents, Override { level: 50, until: 9 })
+  expect choice(tomatoes(20.0, 60.0, Outdoors {}, [open, :jam, :release(:vents)]), :vents)
+    == "The motor is jammed, and the vent is stuck at 50%. It's ordered shut because the air, at 20.0 °C, needs neither cooling nor drying."
+  expect choice(tomatoes(20.0, 60.0, Outdoors { wind: 45 }, [open, :jam]), :vents)
+    == "The motor is jammed, and the vent is stuck shut. It's ordered shut because the wind is 45 km/h, and 40 or more latches even a jammed vent. Your override gives way, and still ends at Mon 00:09."
 }
 
 type Wind = Int where 0 <= it <= 60
