@@ -1,10 +1,12 @@
 // The controller's reasons, in a grower's words. Every figure comes from the decision itself.
 import ./clock
+import ./control/controller { Decision }
 import ./control/dew
 import ./control/equipment { Device }
 import ./control/outdoors { high_wind }
 import ./control/plan { Reason, Situation }
-import ./control/voting
+import ./control/stillness { Stillness, stuck_minutes }
+import ./control/voting { Sensor }
 import ./units { Percent }
 import ./world/bay { Bay }
 
@@ -44,8 +46,8 @@ fn jammed_vent(bay: Bay) -> Text {
     :drying => "the air is damp, and leaves are {margin_text(situation.dew)}"
     :overridden(until) => "of your override, which ends at {clock.stamp(until)}"
     :wind_lock => "the wind is {situation.outdoors.wind} km/h, and {high_wind} or more latches even a jammed vent"
-    :cold | :strong_sun | :night_screen | :dry_air | :near_dew | :split_vote | :dew_lock =>
-      panic("a vent has another device's reason")
+    :cold | :strong_sun | :night_screen | :dry_air | :near_dew | :split_vote | :stuck_sensors
+      | :dew_lock => panic("a vent has another device's reason")
   }
 
   "The motor is jammed, and the vent is stuck {place}. It's ordered {goal} because {cause}."
@@ -69,6 +71,7 @@ fn because(situation: Situation, device: Device, reason: Reason) -> Text {
     :dry_air => "Humidity is {air.humidity}%, so it's misting toward {situation.mist_until()}%."
     :near_dew => "Leaves are {leaves}, which is too close to add water."
     :split_vote => "The sensors don't agree, and it won't add water on a guess."
+    :stuck_sensors => "Sensors that it goes by seem stuck, and it won't add water on a guess."
     :overridden(until) => "You set this until {clock.stamp(until)}."
     :wind_lock =>
       "The wind is {outdoors.wind} km/h. At {high_wind} or more, every vent is latched shut."
@@ -106,6 +109,20 @@ pub fn dew_watch(watch: dew.Watch) -> Text {
 
 pub fn vote(bay: Bay) -> Text {
   decision = bay.decision
+  if not decision.situation.has_stuck_pair { return verdict(decision) }
+  "{verdict(decision)} {stuck_sensors(decision.stillness)}, so it's only guessing."
+}
+
+fn stuck_sensors(stillness: Stillness) -> Text {
+  require stillness.has_stuck_pair()
+
+  letters =
+    Sensor.all.filter(sensor => stillness.seems_stuck(sensor)).map(sensor => sensor.letter())
+  last = letters.size - 1
+  "{letters[..last].join(", ")} and {letters[last]} haven't moved for {clock.duration_text(stuck_minutes)} or more and seem stuck"
+}
+
+fn verdict(decision: Decision) -> Text {
   sensor = decision.vote.left_out else {
     if decision.situation.is_split {
       return "No two sensors agree, so the controller guesses with the middle reading."

@@ -96,3 +96,22 @@ test "a jammed vent gives its place, its order and the cause, and never a workin
     else => cause.contains("neither cooling nor drying")
   }
 }
+
+// The bay once its sensors have been frozen at these temperatures for an hour.
+fn an_hour_at(temperatures: [Tenths]) -> Bay {
+  stuck = temperatures.map(temperature => Health.frozen(Reading { temperature, humidity: 45.0 }))
+  truth = tomatoes(20.0, 45.0, Outdoors {}, []).truth
+  var bay = Bay(truth, Setup { sensors: [stuck[0], stuck[1], stuck[2]] }, Memory {}, [])
+  for minute in 1..=60 {
+    bay = Bay(Truth { ..truth, minute }, bay.setup, bay.decision.memory(), [])
+  }
+
+  bay
+}
+
+test "the vote names each stuck sensor that counts, even when it's split too" {
+  expect vote(an_hour_at([30.0, 20.0, 20.0]))
+    == "B and C agree and A doesn't, so the controller averages those two. B and C haven't moved for 1 h or more and seem stuck, so it's only guessing."
+  expect vote(an_hour_at([15.0, 20.0, 25.0]))
+    == "No two sensors agree, so the controller guesses with the middle reading. A, B and C haven't moved for 1 h or more and seem stuck, so it's only guessing."
+}

@@ -6,6 +6,7 @@ import ./equipment { Device, PerDevice }
 import ./outdoors { Outdoors }
 import ./overrides { Overrides, in_force }
 import ./plan { Choice, Plan, Situation }
+import ./stillness { Stillness }
 import ./voting { Readings, Sensor, Vote }
 import ../units { Percent }
 
@@ -20,6 +21,7 @@ pub data Inputs {
 // What the controller carries from one minute to the next.
 pub data Memory {
   vote: Vote = Vote {},
+  stillness: Stillness = Stillness {},
   risk: dew.Risk = :dry,
   leaf: dew.Thousandths? = none,
   wanted: Plan = equipment.for_all(Choice {}),
@@ -30,6 +32,7 @@ pub data Memory {
 pub type Decision {
   pub readonly inputs: Inputs,
   pub readonly vote: Vote,
+  pub readonly stillness: Stillness,
   pub readonly situation: Situation,
   pub readonly wanted: Plan,
   pub readonly orders: Plan,
@@ -41,6 +44,7 @@ pub type Decision {
   // The air that the controller goes by is the vote's belief, in the bay's own crop and weather.
   claim @situation.air == @vote.belief(@inputs.readings)
   claim @situation.is_split == @vote.is_split(@inputs.readings)
+  claim @situation.has_stuck_pair == @stillness.has_stuck_pair()
   claim @situation.crop == @inputs.crop and @situation.outdoors == @inputs.outdoors
   // While two sensors agree, the third can't drag that air far outside them.
   claim every one: Sensor {
@@ -51,7 +55,7 @@ pub type Decision {
     }
   }
   // The controller adds no water on a guess.
-  claim if @situation.is_split { @wanted.mist.level == 0 }
+  claim if @situation.is_split or @situation.has_stuck_pair { @wanted.mist.level == 0 }
   // Mist is off in a flagged bay, and so is off whenever the leaves seem to be near the dew point.
   claim if @situation.dew.risk == :flagged { @orders.mist.level == 0 }
   claim if @situation.dew.leaf - @situation.dew.dew_point <= 1.0 { @orders.mist.level == 0 }
@@ -63,9 +67,10 @@ pub fn decide(inputs: Inputs, memory: Memory) -> Decision {
 
   claim result.inputs == inputs
 
-  // The vote, the dew watch and the plan each carry on from memory, and the last two go by the air
-  // that the vote believes.
+  // The vote, the streaks, the dew watch and the plan each carry on from memory, and the last two
+  // go by the air that the vote believes.
   claim result.vote == memory.vote.next(inputs.readings)
+  claim result.stillness == memory.stillness.next(inputs.readings, result.vote)
   claim watch
     == dew.watch(memory.risk, memory.leaf, result.situation.air, inputs.outdoors, memory.shade)
   claim result.wanted == plan.make(result.situation, memory.wanted)
@@ -84,11 +89,13 @@ pub fn decide(inputs: Inputs, memory: Memory) -> Decision {
   }
 
   vote = memory.vote.next(inputs.readings)
+  stillness = memory.stillness.next(inputs.readings, vote)
   air = vote.belief(inputs.readings)
   situation = Situation {
     crop: inputs.crop,
     air,
     is_split: vote.is_split(inputs.readings),
+    has_stuck_pair: stillness.has_stuck_pair(),
     dew: dew.watch(memory.risk, memory.leaf, air, inputs.outdoors, memory.shade),
     outdoors: inputs.outdoors,
   }
@@ -103,7 +110,7 @@ pub fn decide(inputs: Inputs, memory: Memory) -> Decision {
 
   if inputs.outdoors.is_high_wind() { orders.vents = Choice { level: 0, reason: :wind_lock } }
   if situation.dew.risk == :flagged { orders.mist = Choice { level: 0, reason: :dew_lock } }
-  Decision { inputs, vote, situation, wanted, orders }
+  Decision { inputs, vote, stillness, situation, wanted, orders }
 }
 
 // Whether this is what's decided from its own inputs, with this memory.
@@ -118,11 +125,12 @@ fn Inputs.override_or(self, device: Device, wanted: Choice) -> Choice {
 
 pub fn Decision.memory(self) -> Memory {
   claim result.vote == @vote and result.risk == @situation.dew.risk
-  claim result.leaf == @situation.dew.unrounded_leaf
+  claim result.stillness == @stillness and result.leaf == @situation.dew.unrounded_leaf
   claim result.wanted == @wanted and result.shade == @orders.shade.level
 
   Memory {
     vote: @vote,
+    stillness: @stillness,
     risk: @situation.dew.risk,
     leaf: @situation.dew.unrounded_leaf,
     wanted: @wanted,

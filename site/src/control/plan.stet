@@ -18,6 +18,7 @@ pub type Reason =
   | dry_air
   | near_dew
   | split_vote
+  | stuck_sensors
   | overridden(until: Minute)
   | wind_lock
   | dew_lock
@@ -26,7 +27,14 @@ pub data Choice { level: Percent = 0, reason: Reason = :idle }
 pub type Plan = PerDevice<Choice>
 
 // All that a plan may depend on. It has no single sensor's reading, and none of the truth.
-pub data Situation { crop: Crop, air: Reading, is_split: Bool, dew: dew.Watch, outdoors: Outdoors }
+pub data Situation {
+  crop: Crop,
+  air: Reading,
+  is_split: Bool,
+  has_stuck_pair: Bool,
+  dew: dew.Watch,
+  outdoors: Outdoors,
+}
 
 // Each device starts a little before the crop would be uncomfortable.
 pub fn Situation.heat_below(self) -> Tenths { @crop.coolest + 1.0 }
@@ -92,6 +100,7 @@ fn Situation.shade(self, earlier: Reason) -> Choice {
 fn Situation.mist(self, earlier: Reason) -> Choice {
   if @dew.risk != :dry { return Choice { reason: :near_dew } }
   if @is_split { return Choice { reason: :split_vote } }
+  if @has_stuck_pair { return Choice { reason: :stuck_sensors } }
 
   if @air.temperature > (if earlier == :hot { @cool_until() } else { @crop.warmest }) {
     return Choice { level: 100, reason: :hot }

@@ -8,6 +8,7 @@ fn tomatoes(temperature: Tenths, humidity: Tenths = 60.0, sun: Int = 200) -> Sit
     crop: :tomatoes,
     air: Reading { temperature, humidity },
     is_split: false,
+    has_stuck_pair: false,
     dew: dew.Watch {
       leaf: temperature,
       unrounded_leaf: dew.Thousandths.units(100 * temperature.units),
@@ -76,6 +77,12 @@ test "dry air is misted, unless the sensors can't agree on it" {
   dry = tomatoes(20.0, humidity: 48.0)
   expect make(dry, idle).mist == Choice { level: 50, reason: :dry_air }
   expect make(Situation { ..dry, is_split: true }, idle).mist == Choice { reason: :split_vote }
+}
+
+test "stuck sensors stop the mist, and change no other device" (air: Reading) {
+  sure = tomatoes(air.temperature, humidity: air.humidity, sun: 700)
+  expect make(Situation { ..sure, has_stuck_pair: true }, idle)
+    == PerDevice { ..make(sure, idle), mist: Choice { reason: :stuck_sensors } }
 }
 
 test "a bay that's both cold and damp is heated steadily, for whichever needs more" {

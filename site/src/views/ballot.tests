@@ -1,5 +1,5 @@
 import test_tabs { open_tab }
-import ../helpers { slide_to, text_of }
+import ../helpers { slide_to, start_override, text_of }
 
 with test_tabs
 
@@ -42,4 +42,25 @@ test "a second bad sensor splits the vote, and the controller says that it's gue
     == "B is out, and now A and C disagree too. The controller guesses with their average."
   expect text_of(tab, ".device-mist .why")
     == "The sensors don't agree, and it won't add water on a guess."
+}
+
+test "two readings that haven't moved for an hour stop the mist, but not the vote or an override" {
+  tab = open_tab("/")
+  tab.click("Fool the vote")
+  tab.click("Pause")
+  slide_to(tab, :monday, 14, 54)
+  expect text_of(tab, ".device-mist .level") == "40%"
+  expect text_of(tab, ".verdict")
+    == "No sensor is outvoted, so the controller takes the middle reading."
+  tab.click("+1 min")
+  expect text_of(tab, ".device-mist .level, .device-mist .why")
+    == "Off | Sensors that it goes by seem stuck, and it won't add water on a guess."
+  expect text_of(tab, ".verdict")
+    == "No sensor is outvoted, so the controller takes the middle reading. A and B haven't moved for 1 h or more and seem stuck, so it's only guessing."
+  slide_to(tab, :monday, 17, 0)
+  expect text_of(tab, ".verdict")
+    == "A and B agree and C doesn't, so the controller averages those two. A and B haven't moved for 1 h or more and seem stuck, so it's only guessing."
+  slide_to(tab, :monday, 15, 0)
+  start_override(tab, "mist", 50, 30)
+  expect text_of(tab, ".device-mist .level") == "50%"
 }
