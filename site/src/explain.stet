@@ -113,6 +113,14 @@ pub fn vote(bay: Bay) -> Text {
   "{verdict(decision)} {stuck_sensors(decision.stillness)}, so it's only guessing."
 }
 
+// Why the controller is guessing, which may be for both causes at once.
+pub fn guess(decision: Decision) -> Text {
+  var causes = List<Text>()
+  if decision.situation.is_split { causes.push("the sensors' vote is split") }
+  if decision.situation.has_stuck_pair { causes.push("sensors {stuck_sensors(decision.stillness)}") }
+  "The controller is guessing, because {causes.join(", and ")}."
+}
+
 fn stuck_sensors(stillness: Stillness) -> Text {
   require stillness.has_stuck_pair()
 

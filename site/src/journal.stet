@@ -2,6 +2,7 @@
 import ./clock { Minute }
 import ./control/crops { Crop }
 import ./control/equipment { Device }
+import ./control/guess_alert { all_clear_minutes }
 import ./explain
 import ./world/bay { Bay, Change }
 import ./world/climate { germination_minutes }
@@ -25,14 +26,22 @@ type Note = (Kind, Text)
 pub fn entries(before: Frozen<Greenhouse>?, now: Greenhouse, actions: [Event]) -> List<Entry> {
   minute = now.minute
   var found = changes(mishaps(), minute, :hardware) + changes(actions, minute, :grower)
-  earlier = before else return found
+  if before is some(earlier) {
+    if wind_note(earlier.value, now) is some((kind, text)) {
+      found.push(Entry { minute, crop: none, kind, text })
+    }
 
-  if wind_note(earlier.value, now) is some((kind, text)) {
-    found.push(Entry { minute, crop: none, kind, text })
+    for crop in Crop.all {
+      for (kind, text) in bay_notes(earlier.bay(crop), now.bay(crop)) {
+        found.push(Entry { minute, crop, kind, text })
+      }
+    }
   }
 
+  // Even the week's first minute mustn't guess in silence.
   for crop in Crop.all {
-    for (kind, text) in bay_notes(earlier.bay(crop), now.bay(crop)) {
+    had_alert = before is some(earlier) and earlier.bay(crop).has_guess_alert()
+    if guess_note(had_alert, now.bay(crop)) is some((kind, text)) {
       found.push(Entry { minute, crop, kind, text })
     }
   }
@@ -94,6 +103,15 @@ fn vote_notes(before: Bay, now: Bay) -> List<Note> {
   }
 
   notes
+}
+
+fn guess_note(had_alert: Bool, now: Bay) -> Note? {
+  match (had_alert, now.has_guess_alert()) {
+    (false, true) => (:alert, explain.guess(now.decision))
+    (true, false) =>
+      (:clear, "The controller stopped guessing {clock.duration_text(all_clear_minutes)} ago.")
+    else => none
+  }
 }
 
 fn dew_notes(before: Bay, now: Bay) -> List<Note> {

@@ -3,6 +3,7 @@
 import ./crops { Crop }
 import ./dew
 import ./equipment { Device, PerDevice }
+import ./guess_alert { GuessAlert }
 import ./outdoors { Outdoors }
 import ./overrides { Overrides, in_force }
 import ./plan { Choice, Plan, Situation }
@@ -26,6 +27,7 @@ pub data Memory {
   leaf: dew.Thousandths? = none,
   wanted: Plan = equipment.for_all(Choice {}),
   shade: Percent = 0,
+  guess_alert: GuessAlert = :clear,
 }
 
 // Only this file can make a Decision, so every one that the page holds keeps the rules below.
@@ -36,6 +38,7 @@ pub type Decision {
   pub readonly situation: Situation,
   pub readonly wanted: Plan,
   pub readonly orders: Plan,
+  pub readonly guess_alert: GuessAlert,
 }
   // A sensor that disagrees with two agreeing neighbors is left out.
   claim every sensor: Sensor {
@@ -54,8 +57,10 @@ pub type Decision {
       }
     }
   }
-  // The controller adds no water on a guess.
-  claim if @situation.is_split or @situation.has_stuck_pair { @wanted.mist.level == 0 }
+  // The controller adds no water on a guess, and never guesses without an alert.
+  claim if @situation.is_split or @situation.has_stuck_pair {
+    @wanted.mist.level == 0 and @guess_alert != :clear
+  }
   // Mist is off in a flagged bay, and so is off whenever the leaves seem to be near the dew point.
   claim if @situation.dew.risk == :flagged { @orders.mist.level == 0 }
   claim if @situation.dew.leaf - @situation.dew.dew_point <= 1.0 { @orders.mist.level == 0 }
@@ -67,13 +72,14 @@ pub fn decide(inputs: Inputs, memory: Memory) -> Decision {
 
   claim result.inputs == inputs
 
-  // The vote, the streaks, the dew watch and the plan each carry on from memory, and the last two
-  // go by the air that the vote believes.
+  // Each part carries on from memory. The dew watch and the plan go by the air that the vote
+  // believes.
   claim result.vote == memory.vote.next(inputs.readings)
   claim result.stillness == memory.stillness.next(inputs.readings, result.vote)
   claim watch
     == dew.watch(memory.risk, memory.leaf, result.situation.air, inputs.outdoors, memory.shade)
   claim result.wanted == plan.make(result.situation, memory.wanted)
+  claim result.guess_alert == memory.guess_alert.next(result.situation.is_guessing())
   claim (watch.risk == :flagged)
     == (watch.margin() <= 1.0 or (memory.risk == :flagged and watch.margin() < 2.0))
 
@@ -110,7 +116,8 @@ pub fn decide(inputs: Inputs, memory: Memory) -> Decision {
 
   if inputs.outdoors.is_high_wind() { orders.vents = Choice { level: 0, reason: :wind_lock } }
   if situation.dew.risk == :flagged { orders.mist = Choice { level: 0, reason: :dew_lock } }
-  Decision { inputs, vote, stillness, situation, wanted, orders }
+  alert = memory.guess_alert.next(situation.is_guessing())
+  Decision { inputs, vote, stillness, situation, wanted, orders, guess_alert: alert }
 }
 
 // Whether this is what's decided from its own inputs, with this memory.
@@ -127,6 +134,7 @@ pub fn Decision.memory(self) -> Memory {
   claim result.vote == @vote and result.risk == @situation.dew.risk
   claim result.stillness == @stillness and result.leaf == @situation.dew.unrounded_leaf
   claim result.wanted == @wanted and result.shade == @orders.shade.level
+  claim result.guess_alert == @guess_alert
 
   Memory {
     vote: @vote,
@@ -135,6 +143,7 @@ pub fn Decision.memory(self) -> Memory {
     leaf: @situation.dew.unrounded_leaf,
     wanted: @wanted,
     shade: @orders.shade.level,
+    guess_alert: @guess_alert,
   }
 }
 

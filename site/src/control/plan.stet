@@ -36,6 +36,8 @@ pub data Situation {
   outdoors: Outdoors,
 }
 
+pub fn Situation.is_guessing(self) -> Bool { @is_split or @has_stuck_pair }
+
 // Each device starts a little before the crop would be uncomfortable.
 pub fn Situation.heat_below(self) -> Tenths { @crop.coolest + 1.0 }
 pub fn Situation.heat_until(self) -> Tenths { @crop.coolest + 2.0 }

@@ -48,6 +48,22 @@ test "the next alert stops the clock, and turns to its bay" {
   expect time_shown(tab) == "Sunday 23:59"
 }
 
+test "the next alert stops at a guess, and gives its cause" {
+  tab = open_tab("/")
+  tab.click("Fool the vote")
+  tab.click("Next alert")
+  stuck = "The controller is guessing, because sensors A and B haven't moved for 1 h or more and seem stuck."
+  expect time_shown(tab) == "Monday 14:55" and tab.is_visible("Cucumbers: {stuck}")
+  expect tab.texts(css(".journal td"))[..4] == ["Mon 14:55", "Cucumbers", "Alert", stuck]
+
+  tab.click("Start over")
+  tab.click(css(".tab-tomatoes"))
+  tab.click("Drift sensor A")
+  tab.click("Next alert")
+  expect time_shown(tab) == "Monday 12:19"
+  expect tab.is_visible("Tomatoes: The controller is guessing, because the sensors' vote is split.")
+}
+
 test "the journal can be searched" {
   tab = open_tab("/")
   tab.type(css(".journal input[type=search]"), "voted")

@@ -197,6 +197,7 @@ spec fn Bay.has_fault(self, change: Change) -> Bool {
 pub fn Bay.crop(self) -> Crop { @truth.crop }
 pub fn Bay.belief(self) -> Reading { @decision.situation.air }
 pub fn Bay.is_flagged(self) -> Bool { @decision.situation.dew.risk == :flagged }
+pub fn Bay.has_guess_alert(self) -> Bool { @decision.guess_alert != :clear }
 pub fn Bay.is_jammed(self) -> Bool { @setup.jammed_at is not none }
 pub fn Bay.reading(self, sensor: Sensor) -> Reading { @decision.inputs.readings.from(sensor) }
 pub fn Bay.health(self, sensor: Sensor) -> Health { @setup.sensors[Int(sensor)] }

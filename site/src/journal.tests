@@ -1,0 +1,121 @@
+import ./clock { at }
+import ./control/voting { Sensor }
+import ./experiments
+import ./week { Week }
+
+fn guess_entries(week: Week) -> List<(Text, Crop?, Kind)> {
+  week.entries_so_far()
+    .filter(entry => entry.text.contains("guessing"))
+    .map(entry => (clock.stamp(entry.minute), entry.crop, entry.kind))
+}
+
+fn is_guessing(week: Week, crop: Crop, minute: Int) -> Bool {
+  week.at(minute).bay(crop).decision.situation.is_guessing()
+}
+
+fn fool_the_vote(until: Minute) -> Week { Week(until, experiments.all[0].actions()) }
+
+test "left alone, the controller never guesses, and the mold is as it was" {
+  week = Week(clock.last_minute, [])
+  expect guess_entries(week).is_empty()
+  expect Crop.all.map(crop => week.at(week.now).bay(crop).truth.climate.mold.to_fixed(1))
+    == ["1.3", "3.7", "4.1", "4.1"]
+}
+
+test "a repair stops the guessing at once, and only the all clear waits" {
+  repair = at(:monday, 18)
+  var week = fool_the_vote(repair)
+  week.act(:cucumbers, :repair(:a))
+  week.act(:cucumbers, :repair(:b))
+  week.go_to(at(:monday, 23))
+  expect is_guessing(week, :cucumbers, repair - 1) and not is_guessing(week, :cucumbers, repair)
+  expect guess_entries(week)
+    == [("Mon 14:55", :cucumbers, :alert), ("Mon 18:30", :cucumbers, :clear)]
+}
+
+test "the mist doesn't wait for the all clear" {
+  var week = fool_the_vote(at(:monday, 15))
+  week.act(:cucumbers, :repair(:a))
+  bay = week.at(week.now).bay(:cucumbers)
+  expect bay.has_guess_alert() and bay.running.mist > 0
+}
+
+test "a minute's break in the guessing brings neither an all clear nor a second alert" {
+  var week = Week(at(:monday, 11), [])
+  week.act(:tomatoes, :drift(:a))
+  week.go_to(at(:tuesday, 7))
+  pause = at(:monday, 18, minutes: 49)
+  for minute in at(:monday, 11)..at(:tuesday, 6) {
+    expect is_guessing(week, :tomatoes, minute)
+      == (at(:monday, 12, minutes: 19) <= minute < at(:monday, 19, minutes: 43) and minute != pause)
+  }
+
+  expect guess_entries(week) == [
+    ("Mon 12:19", :tomatoes, :alert),
+    ("Mon 20:13", :tomatoes, :clear),
+    ("Tue 06:19", :tomatoes, :alert),
+  ]
+}
+
+test "a grower who ignores the alert still loses the crop" {
+  week = fool_the_vote(clock.last_minute)
+  expect week.at(week.now).bay(:cucumbers).truth.climate.mold > 99.0
+}
+
+// The rest of this file works the guesses out again from the readings and the vote, with no memory.
+
+fn should_guess(week: Week, crop: Crop, now: Int) -> Bool {
+  bay = week.at(now).bay(crop)
+  counting = Sensor.all.filter(sensor => bay.decision.vote.left_out != sensor)
+  two_agree = counting.any(
+    one => counting.any(other => one != other and bay.decision.inputs.readings.agree(one, other))
+  )
+  not two_agree or counting.count(sensor => has_stood_still(week, crop, sensor, now)) >= 2
+}
+
+fn has_stood_still(week: Week, crop: Crop, sensor: Sensor, now: Int) -> Bool {
+  if now < 60 { return false }
+  latest = week.at(now).bay(crop).reading(sensor)
+  for minute in now - 60..=now {
+    bay = week.at(minute).bay(crop)
+    if bay.decision.vote.left_out == sensor or bay.reading(sensor) != latest { return false }
+  }
+
+  true
+}
+
+type Pause = Int where 0 <= it <= 120
+type Meddling = freeze | drift | repair
+type Steps = List<(Pause, Meddling, Sensor)> where 2 <= it.size <= 12
+
+test "however sensors are broken and mended, each spell of guessing has one alert and all clear" (
+  crop: Crop,
+  steps: Steps,
+) {
+  set_time_limit(120s)
+  var week = Week(at(:monday, 6), [])
+  for (pause, meddling, sensor) in steps {
+    week.act(crop, match meddling {
+      :freeze => :freeze(sensor)
+      :drift => :drift(sensor)
+      :repair => :repair(sensor)
+    })
+
+    week.go_to(week.now + pause)
+  }
+
+  var expected = List<(Text, Crop?, Kind)>(), all_clear_due: Int? = none
+  for minute in 0..=week.now {
+    expect is_guessing(week, crop, minute) == should_guess(week, crop, minute)
+    if is_guessing(week, crop, minute) {
+      expect week.at(minute).bay(crop).running.mist == 0
+      if all_clear_due is none { expected.push((clock.stamp(minute), crop, :alert)) }
+      all_clear_due = minute + 1 + 30
+    } else if all_clear_due == minute {
+      expected.push((clock.stamp(minute), crop, :clear))
+      all_clear_due = none
+    }
+  }
+
+  expect guess_entries(week).filter(entry => entry.1 == crop) == expected
+}
