@@ -196,7 +196,7 @@ test "looking at a bay in one tab doesn't erase a change that was made in anothe
 type TabStep = change | look | step | play | reload
 
 // A page is too slow to open for 200 generated inputs, so this draws its own steps.
-test "whatever two tabs do, a change is lost only to a later one at an earlier minute" {
+test "whatever two tabs do, a change is lost only when the grower agrees to drop it" {
   set_time_limit(120s)
   var rng = random.new(each(1, 2, 3, 4, 5, 6))
   both = [open_tab("/"), open_tab("/")]
@@ -208,6 +208,18 @@ test "whatever two tabs do, a change is lost only to a later one at an earlier m
       :change => {
         now = tab.value("Time in the week").to_int() else panic("the slider has no minute")
         start_override(tab, "shade", 5 * i, 1)
+        later = kept.count(((minute, _)) => minute > now)
+        expect tab.is_visible("Drop and continue") == (later > 0)
+        if later > 0 {
+          expect tab.is_visible("Drop {later.with_noun("later change", "later changes")}?")
+          if rng.below(2) == 0 {
+            tab.click("Keep this week")
+            continue
+          }
+
+          tab.click("Drop and continue")
+        }
+
         kept.retain(((minute, _)) => minute <= now)
         kept.push((now, "Shade overridden to {5 * i}% until {clock.stamp(now + 1)}."))
       }

@@ -9,6 +9,7 @@ import ./experiments { Experiment }
 import ./saved { Bookmark, Saved, opening_minute }
 import ./week { Week }
 import ./world/bay { Change }
+import ./world/greenhouse { Event }
 
 const tick = 100ms
 
@@ -28,14 +29,15 @@ pub var is_playing = false
 pub var speed = Speed.steady
 pub var crop = @bookmark.value.crop
 
-// The clock waits while an override is being filled in, so that the end it states stays true.
 pub var overriding: Device? = none
 
 pub live house = @week.at(@week.now)
 pub live chosen_bay = @house.bay(@crop)
 
+// The clock waits while an override is being filled in, or a change is being asked about. So the
+// change is made at the minute that the grower chose, and the end that it states stays true.
 task run_clock {
-  run while @is_playing and @overriding is none
+  run while @is_playing and @overriding is none and not act.running
 
   loop {
     await sleep(tick)
@@ -80,16 +82,35 @@ pub fn set_speed(chosen: Speed) { @speed = chosen }
 pub fn choose(chosen: Crop) { @crop = chosen }
 
 // Makes a change to the chosen bay, at the current minute.
-pub fn act(change: Change) {
-  dropped = @week.actions_ahead()
+pub action act(change: Change) {
+  skip if running
+
+  // Another tab can add a change while the question is open, or put one in another's place.
+  var agreed = List<Event>()
+  while not @week.drops_only(agreed) {
+    agreed = @week.actions_ahead()
+    if not await may_drop(agreed) { return }
+  }
+
+  dropped = @week.actions_ahead().size
   @week.act(@crop, change)
   save_actions()
   if dropped > 0 {
-    toasts.show(
-      "The week takes a new course from here, without your {dropped.with_noun("later change", "later changes")}."
-    )
+    toasts.show("The week takes a new course from here, without your {later_changes(dropped)}.")
   }
 }
+
+fn may_drop(actions: [Event]) -> Bool {
+  await dialog.confirm(
+    "Drop {later_changes(actions.size)}?",
+    detail: "This change takes the week on a new course from {clock.stamp(@week.now)}. What you did after that, in any bay or tab, will be lost.",
+    accept: "Drop and continue",
+    decline: "Keep this week",
+    is_destructive: true,
+  )
+}
+
+fn later_changes(count: Int) -> Text { count.with_noun("later change", "later changes") }
 
 pub fn open_override(device: Device) { @overriding = device }
 pub fn close_override() { @overriding = none }

@@ -77,7 +77,13 @@ pub fn Week.go_to_next_alert(edit self) {
 
 pub fn Week.entries_so_far(self) -> List<Entry> { @entries.filter(entry => entry.minute <= @now) }
 pub fn Week.is_over(self) -> Bool { @now == clock.last_minute }
-pub fn Week.actions_ahead(self) -> Int { @actions.count(action => action.minute > @now) }
+pub fn Week.actions_ahead(self) -> List<Event> { @actions.filter(action => action.minute > @now) }
+
+// Whether acting now would drop no actions but these, or the first few of them.
+pub fn Week.drops_only(self, agreed: [Event]) -> Bool {
+  ahead = @actions_ahead()
+  ahead.size <= agreed.size and ahead == agreed[..ahead.size]
+}
 
 fn play(
   edit minutes: List<Frozen<Greenhouse>>,

@@ -40,7 +40,7 @@ test "going back keeps later actions, until something new is done" {
   var week = Week(50, [])
   week.act(:lettuce, :jam)
   week.go_to(20)
-  expect week.actions_ahead() == 1 and not week.at(20).bay(:lettuce).is_jammed()
+  expect week.actions_ahead().size == 1 and not week.at(20).bay(:lettuce).is_jammed()
   week.go_to(60)
   expect week.at(60).bay(:lettuce).is_jammed()
 

@@ -120,6 +120,7 @@ test "changing the past says that it dropped a later change" {
   tab.click("Jam vent")
   slide_to(tab, :monday, 10, 0)
   start_override(tab, "shade", 50, 5)
+  tab.click("Drop and continue")
   expect tab.is_visible("The week takes a new course from here, without your 1 later change.")
   tab.click("+1 h")
   expect tab.is_visible("Jam vent")

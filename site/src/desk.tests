@@ -1,0 +1,120 @@
+import json
+import test_tabs { BrowserTab, css, open_tab, wait }
+import ./clock { at }
+import ./control/overrides { Override }
+import ./helpers { slide_to, start_override, text_of, time_shown }
+
+with test_tabs
+
+const wednesdays_heat = Event {
+  minute: at(:wednesday, 9),
+  crop: :tomatoes,
+  change: :override(:heat, Override { level: 50, until: at(:wednesday, 10) }),
+}
+
+const thursdays_jam = Event { minute: at(:thursday, 6), crop: :lettuce, change: :jam }
+const tuesdays_freeze = Event { minute: at(:tuesday, 9), crop: :lettuce, change: :freeze(:a) }
+
+fn tab_with_two_changes() -> BrowserTab {
+  tab = open_tab("/")
+  slide_to(tab, :wednesday, 9, 0)
+  start_override(tab, "heat", 50, 60)
+  slide_to(tab, :thursday, 6, 0)
+  tab.click(css(".tab-lettuce"))
+  tab.click("Jam vent")
+  tab
+}
+
+fn freeze_on_tuesday(tab: BrowserTab) {
+  slide_to(tab, :tuesday, 9, 0)
+  tab.click("Freeze sensor A")
+  expect tab.is_visible("Drop 2 later changes?")
+}
+
+fn saved_actions(tab: BrowserTab) -> List<Event> {
+  json.decode<Saved>(tab.stored(:local, "greenhouse") else panic("nothing was saved")).actions
+}
+
+test "declining or dismissing the question keeps the later changes, and accepting drops them" {
+  tab = tab_with_two_changes()
+  freeze_on_tuesday(tab)
+  tab.click("Keep this week")
+  freeze_on_tuesday(tab)
+  tab.press("escape")
+  expect text_of(tab, ".voter .badge") == "Working | Working | Working"
+  freeze_on_tuesday(tab)
+  tab.reload()
+  expect saved_actions(tab) == [wednesdays_heat, thursdays_jam]
+
+  freeze_on_tuesday(tab)
+  tab.click("Drop and continue")
+  expect text_of(tab, ".voter .badge") == "Frozen | Working | Working"
+  expect saved_actions(tab) == [tuesdays_freeze]
+}
+
+test "a change in the same minute stays, and an override ends when its form said" {
+  tab = tab_with_two_changes()
+  slide_to(tab, :wednesday, 9, 0)
+  tab.click("Play")
+  tab.click("Override shade")
+  expect text_of(tab, ".ending") == "It starts now, at Wed 09:00, and ends at Wed 10:00."
+  tab.click("Start override")
+  wait(5s)
+  expect tab.is_visible("Drop 1 later change?")
+  tab.click("Drop and continue")
+  shade = Change.override(:shade, Override { level: 100, until: at(:wednesday, 10) })
+  expect saved_actions(tab)
+    == [wednesdays_heat, Event { minute: at(:wednesday, 9), crop: :lettuce, change: shade }]
+  expect text_of(tab, ".override span") == "Override: 100%, 1 h left"
+  wait(1050ms)
+  expect time_shown(tab) == "Wednesday 10:00" and text_of(tab, ".override span") == ""
+}
+
+test "the clock waits for the question, and plays on once it's declined" {
+  tab = tab_with_two_changes()
+  tab.click("Play")
+  freeze_on_tuesday(tab)
+  wait(5s)
+  tab.click("Keep this week")
+  wait(1050ms)
+  expect time_shown(tab) == "Tuesday 10:00"
+}
+
+test "each change that another tab adds meanwhile is asked about, even a repeat" {
+  tab = tab_with_two_changes()
+  other = open_tab("/")
+  freeze_on_tuesday(tab)
+  for (button, count) in [("Free vent", 3), ("Jam vent", 4)] {
+    other.click(button)
+    tab.click("Drop and continue")
+    expect tab.is_visible("Drop {count} later changes?") and saved_actions(tab).size == count
+  }
+
+  tab.click("Drop and continue")
+  expect saved_actions(tab) == [tuesdays_freeze] and other.is_visible("Jam vent")
+}
+
+test "a change that takes another's place meanwhile is asked about, though the count is the same" {
+  tab = tab_with_two_changes()
+  other = open_tab("/")
+  freeze_on_tuesday(tab)
+  slide_to(other, :thursday, 5, 0)
+  other.click("Drift sensor B")
+  other.click("Drop and continue")
+  tab.click("Drop and continue")
+  expect tab.is_visible("Drop 2 later changes?")
+  tab.click("Keep this week")
+  expect saved_actions(tab)
+    == [wednesdays_heat, Event { minute: at(:thursday, 5), crop: :lettuce, change: :drift(:b) }]
+}
+
+test "if another tab leaves nothing to drop, accepting asks no more, and keeps that tab's change" {
+  tab = tab_with_two_changes()
+  other = open_tab("/")
+  freeze_on_tuesday(tab)
+  slide_to(other, :monday, 12, 0)
+  other.click("Jam vent")
+  other.click("Drop and continue")
+  tab.click("Drop and continue")
+  expect saved_actions(tab) == [Event { ..thursdays_jam, minute: at(:monday, 12) }, tuesdays_freeze]
+}
