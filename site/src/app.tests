@@ -112,6 +112,8 @@ test "an experiment and a fresh start are saved too" {
   expect tab.is_visible("Jam vent")
 }
 
+const refusal = "Your saved week couldn't be read, so this is a fresh one, without your changes."
+
 test "a week that was saved with no bookmark opens where it was left" {
   tab = open_blank_tab()
   tab.store(
@@ -121,23 +123,38 @@ test "a week that was saved with no bookmark opens where it was left" {
   )
   tab.visit("/")
   expect time_shown(tab) == "Monday 01:30" and tab.is_visible("Free vent")
+  expect not tab.is_visible(refusal)
 }
 
 test "a save that's damaged from outside doesn't empty the week that's open" {
   tab = open_tab("/")
   tab.click("Jam vent")
   tab.store(:local, "greenhouse", "nonsense")
-  expect tab.is_visible("Free vent")
+  expect tab.is_visible("Free vent") and not tab.is_visible(refusal)
 }
 
-test "a damaged save opens a fresh week" {
+test "a damaged save opens a fresh week, with a message that stays" {
   tab = open_tab("/")
-  for damaged in ["nonsense", `{"now": 99999, "crop": "lettuce"}`] {
+  for damaged in ["nonsense", "", "null", `{"now": 99999, "crop": "lettuce"}`] {
     tab.store(:local, "greenhouse", damaged)
     tab.store(:local, "greenhouse-bookmark", damaged)
     tab.reload()
-    expect time_shown(tab) == "Monday 11:00"
+    wait(1m)
+    expect time_shown(tab) == "Monday 11:00" and tab.is_visible(refusal)
   }
+
+  tab.click("Jam vent")
+  tab.reload()
+  expect tab.is_visible("Free vent") and not tab.is_visible(refusal)
+}
+
+test "a first visit has no message, and nor has a sound save, even with a damaged bookmark" {
+  tab = open_tab("/")
+  expect tab.count(css(".toast")) == 0
+  tab.click("Jam vent")
+  tab.store(:local, "greenhouse-bookmark", "nonsense")
+  tab.reload()
+  expect tab.is_visible("Free vent") and tab.count(css(".toast")) == 0
 }
 
 test "a saved override whose level is out of range isn't run" {
@@ -148,6 +165,7 @@ test "a saved override whose level is out of range isn't run" {
     tab.store(:local, "greenhouse", saved.replace("35", level))
     tab.reload()
     expect text_of(tab, ".device-heat .level") == shown
+    expect tab.is_visible(refusal) == (shown == "Off")
   }
 }
 
@@ -159,6 +177,7 @@ test "a saved override that would end after the week isn't run" {
     tab.store(:local, "greenhouse", saved.replace("720", until))
     tab.reload()
     expect text_of(tab, ".device-heat .level") == shown
+    expect tab.is_visible(refusal) == (shown == "Off")
   }
 }
 

@@ -51,6 +51,17 @@ task save_bookmark {
   @bookmark.set(Bookmark { now: @week.now, crop: @crop })
 }
 
+// This looks only as the page opens, since a save that's damaged later leaves the week as it is.
+task report_unreadable_save {
+  if @slot.is_unreadable {
+    toasts.show(
+      "Your saved week couldn't be read, so this is a fresh one, without your changes.",
+      kind: :warning,
+      duration: 0s,
+    )
+  }
+}
+
 fn save_actions() { @slot.set(Saved { ..@slot.value, actions: @week.actions }) }
 
 // A tab that kept its own actions would erase the other's at its next change.
