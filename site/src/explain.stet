@@ -117,7 +117,10 @@ pub fn vote(bay: Bay) -> Text {
 pub fn guess(decision: Decision) -> Text {
   var causes = List<Text>()
   if decision.situation.is_split { causes.push("the sensors' vote is split") }
-  if decision.situation.has_stuck_pair { causes.push("sensors {stuck_sensors(decision.stillness)}") }
+  if decision.situation.has_stuck_pair {
+    causes.push("sensors {stuck_sensors(decision.stillness)}")
+  }
+
   "The controller is guessing, because {causes.join(", and ")}."
 }
 

@@ -95,6 +95,58 @@ pub proof fn probation_lasts_an_unbroken_hour(
   }
 }
 
+// Whether the sensor has counted, and read just what it does now, at every minute from `from` on.
+spec fn is_still_since(week: Week, crop: Crop, sensor: Sensor, from: Int, now: Int) -> Bool {
+  require 0 <= now <= week.now
+
+  from >= 0 and every minute in from..=now {
+    vote_at(week, crop, minute).left_out != sensor
+      and readings_at(week, crop, minute).from(sensor) == readings_at(week, crop, now).from(sensor)
+  }
+}
+
+spec fn guesses_at(week: Week, crop: Crop, minute: Int) -> Bool {
+  require minute <= week.now
+
+  minute >= 0 and bay_at(week, crop, minute).decision.situation.is_guessing()
+}
+
+// The controller is guessing just when its vote is split, or two sensors have counted and stood
+// still from 60 minutes ago until now. Only an override can then run the mist.
+pub proof fn two_still_readings_are_a_guess(week: Week, crop: Crop, minute: Minute) {
+  spec bay = bay_at(week, crop, minute)
+  spec two_are_still = any one: Sensor {
+    any other: Sensor {
+      one != other
+        and is_still_since(week, crop, one, minute - 60, minute)
+        and is_still_since(week, crop, other, minute - 60, minute)
+    }
+  }
+
+  require minute <= week.now
+
+  claim guesses_at(week, crop, minute) == (bay.decision.situation.is_split or two_are_still)
+  claim if guesses_at(week, crop, minute) and bay.override_of(:mist) is none {
+    bay.running.mist == 0
+  }
+
+  streak_is_true(week, crop, :a, minute, 60)
+  streak_is_true(week, crop, :b, minute, 60)
+  streak_is_true(week, crop, :c, minute, 60)
+  free_device_obeys(week, crop, :mist, minute)
+}
+
+// A bay's alert stands from its first guess until 30 minutes after the guessing stops, which is
+// the minute after its last guess.
+pub proof fn guess_alert_stands_for_half_an_hour(week: Week, crop: Crop, minute: Minute) {
+  require minute <= week.now
+
+  claim bay_at(week, crop, minute).has_guess_alert()
+    == any earlier in minute - 30..=minute { guesses_at(week, crop, earlier) }
+
+  wait_is_true(week, crop, minute, 30)
+}
+
 // Whether this action starts, replaces or cancels the override of one device in one bay.
 spec fn concerns(action: Event, crop: Crop, device: Device) -> Bool {
   action.crop == crop and action.change.is_for(device)
@@ -235,6 +287,33 @@ pub proof fn controller_is_blind_to_the_truth(one: Week, other: Week, crop: Crop
 }
 
 // The rest of this file only helps to prove the rules above, and doesn't change what they say.
+
+proof fn streak_is_true(week: Week, crop: Crop, sensor: Sensor, minute: Minute, length: Int) {
+  spec streak = bay_at(week, crop, minute).decision.stillness.streak(sensor)
+
+  require minute <= week.now and 0 <= length <= 60
+
+  claim (streak is some(found) and found.minutes >= length)
+    == is_still_since(week, crop, sensor, minute - length, minute)
+
+  memory_is_the_bays_own(week, crop, minute)
+  if minute > 0 and length > 0 {
+    memory_is_the_bays_own(week, crop, minute - 1)
+    streak_is_true(week, crop, sensor, minute - 1, length - 1)
+  }
+}
+
+proof fn wait_is_true(week: Week, crop: Crop, minute: Minute, length: Int) {
+  spec alert = bay_at(week, crop, minute).decision.guess_alert
+
+  require minute <= week.now and 0 <= length <= 30
+
+  claim (alert == :guessing or (alert is :waiting(minutes) and minutes < length))
+    == any earlier in minute - length..=minute { guesses_at(week, crop, earlier) }
+
+  memory_is_the_bays_own(week, crop, minute)
+  if minute > 0 and length > 0 { wait_is_true(week, crop, minute - 1, length - 1) }
+}
 
 spec fn obeys(bay: Bay, device: Device) -> Bool {
   if is_free(bay, device) {

@@ -167,7 +167,8 @@ pub proof fn outvoted_reading_changes_nothing(
   }
 }
 
-// Nor has a sensor that's still on probation, though it may no longer be outvoted.
+// Nor has a sensor that's still on probation, though it may no longer be outvoted. Whether its
+// reading moves isn't remembered either.
 pub proof fn left_out_reading_changes_no_order(
   inputs: Inputs,
   other: Readings,
@@ -181,7 +182,9 @@ pub proof fn left_out_reading_changes_no_order(
   claim if decide(inputs, memory) returns first {
     if decide(Inputs { ..inputs, readings: other }, memory) returns second {
       if first.vote.left_out == odd and second.vote.left_out == odd {
-        first.situation == second.situation and first.orders == second.orders
+        first.situation == second.situation
+          and first.orders == second.orders
+          and first.stillness == second.stillness
       }
     }
   }
