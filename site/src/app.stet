@@ -15,6 +15,13 @@ import ./views/scorecard { Ending, Scorecard }
 import ./views/suggestions { Suggestions }
 import ./views/timeline { Timeline }
 import ./views/toolbar { Toolbar }
+import ./week { Week }
+
+// No change drops another, unless the grower has agreed to lose it.
+claim before Week.act(current, _, _) {
+  (every action in current.actions { action.minute <= current.now })
+    or any desk.may_drop(agreed) returned is_accepted { is_accepted and current.drops_only(agreed) }
+}
 
 view Page() {
   <div id="desk" class="desk">

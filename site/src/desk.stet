@@ -96,11 +96,12 @@ pub fn choose(chosen: Crop) { @crop = chosen }
 pub action act(change: Change) {
   skip if running
 
-  // Another tab can add a change while the question is open, or put one in another's place.
-  var agreed = List<Event>()
-  while not @week.drops_only(agreed) {
-    agreed = @week.actions_ahead()
-    if not await may_drop(agreed) { return }
+  while not @week.actions_ahead().is_empty() {
+    asked_about = @week.actions_ahead()
+    if not await may_drop(asked_about) { return }
+
+    // Another tab may have added a change meanwhile, or put one in another's place.
+    if @week.drops_only(asked_about) { break }
   }
 
   dropped = @week.actions_ahead().size
@@ -112,6 +113,8 @@ pub action act(change: Change) {
 }
 
 fn may_drop(actions: [Event]) -> Bool {
+  claim if result { dialog.confirm returned true }
+
   await dialog.confirm(
     "Drop {later_changes(actions.size)}?",
     detail: "This change takes the week on a new course from {clock.stamp(@week.now)}. What you did after that, in any bay or tab, will be lost.",

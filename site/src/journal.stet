@@ -24,6 +24,13 @@ pub fn Entry.place(self) -> Str { @crop?.label else "All bays" }
 type Note = (Kind, Text)
 
 pub fn entries(before: Frozen<Greenhouse>?, now: Greenhouse, actions: [Event]) -> List<Entry> {
+  claim every crop: Crop {
+    if now.bay(crop).has_guess_alert()
+        and not (before is some(earlier) and earlier.bay(crop).has_guess_alert()) {
+      has_alert(result, crop, now.minute)
+    }
+  }
+
   minute = now.minute
   var found = changes(mishaps(), minute, :hardware) + changes(actions, minute, :grower)
   if before is some(earlier) {
@@ -47,6 +54,12 @@ pub fn entries(before: Frozen<Greenhouse>?, now: Greenhouse, actions: [Event]) -
   }
 
   found
+}
+
+pub spec fn has_alert(written: [Entry], crop: Crop, minute: Int) -> Bool {
+  any entry in written {
+    entry.minute == minute and entry.crop == crop and entry.kind == :alert
+  }
 }
 
 fn changes(events: [Event], minute: Minute, kind: Kind) -> List<Entry> {

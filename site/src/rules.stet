@@ -5,6 +5,7 @@ import ./control/controller { Memory }
 import ./control/crops { Crop }
 import ./control/equipment { Device }
 import ./control/voting { Readings, Sensor, Vote }
+import ./journal
 import ./week { Week, bay_carries_on, bay_starts_afresh, events_at }
 import ./world/bay { Bay, Change, Setup, Truth }
 import ./world/greenhouse { Event, changes_for, mishaps }
@@ -145,6 +146,25 @@ pub proof fn guess_alert_stands_for_half_an_hour(week: Week, crop: Crop, minute:
     == any earlier in minute - 30..=minute { guesses_at(week, crop, earlier) }
 
   wait_is_true(week, crop, minute, 30)
+}
+
+// The controller never guesses in silence. The journal has an alert for the bay, from a minute
+// since which the alert for guessing has stood without a break.
+pub proof fn no_guess_is_silent(week: Week, crop: Crop, minute: Minute) {
+  require minute <= week.now
+
+  claim if guesses_at(week, crop, minute) or bay_at(week, crop, minute).has_guess_alert() {
+    any raised in 0..=minute {
+      journal.has_alert(week.entries_so_far(), crop, raised)
+        and every later in raised..=minute { bay_at(week, crop, later).has_guess_alert() }
+    }
+  }
+
+  if minute > 0 and bay_at(week, crop, minute - 1).has_guess_alert() {
+    no_guess_is_silent(week, crop, minute - 1)
+  } else if bay_at(week, crop, minute).has_guess_alert() {
+    prove journal.has_alert(week.entries_so_far(), crop, minute)
+  }
 }
 
 // Whether this action starts, replaces or cancels the override of one device in one bay.

@@ -18,6 +18,8 @@ pub type Week {
   claim every minute in 0..@minutes.size { @minutes[minute].minute == minute }
   // No minute is left over from a course that the week no longer takes.
   claim is_played_from(@minutes, @actions)
+  // Each alert for guessing is in the journal, at the minute that it was raised.
+  claim notes_each_guess(@entries, @minutes)
 
 pub fn Week.new(now: Minute, actions: [Event]) -> Week {
   claim result.now == now and identical(result.actions[..], actions)
@@ -81,6 +83,14 @@ pub fn Week.actions_ahead(self) -> List<Event> { @actions.filter(action => actio
 
 // Whether acting now would drop no actions but these, or the first few of them.
 pub fn Week.drops_only(self, agreed: [Event]) -> Bool {
+  claim if result {
+    every action in @actions { action.minute <= @now or agreed.has(action) }
+  }
+
+  claim if result {
+    @actions.count(action => action.minute > @now) <= agreed.size
+  }
+
   ahead = @actions_ahead()
   ahead.size <= agreed.size and ahead == agreed[..ahead.size]
 }
@@ -93,8 +103,10 @@ fn play(
 ) {
   proved require every minute in 0..minutes.size { minutes[minute].minute == minute }
   proved require is_played_from(minutes, actions)
+  proved require notes_each_guess(entries, minutes)
   claim until < minutes.size
   claim is_played_from(minutes, actions)
+  claim notes_each_guess(entries, minutes)
   claim every minute in 0..minutes.size { minutes[minute].minute == minute }
 
   while minutes.size <= until {
@@ -132,6 +144,17 @@ spec fn is_next(before: Greenhouse, after: Greenhouse, events: [Event]) -> Bool 
   before.minute < clock.last_minute
     and before.next(events) returns _
     and identical(after, before.next(events))
+}
+
+spec fn notes_each_guess(entries: [Entry], minutes: [Frozen<Greenhouse>]) -> Bool {
+  every minute in 0..minutes.size {
+    every crop: Crop {
+      if minutes[minute].bay(crop).has_guess_alert()
+          and (minute == 0 or not minutes[minute - 1].bay(crop).has_guess_alert()) {
+        journal.has_alert(entries, crop, minute)
+      }
+    }
+  }
 }
 
 proof fn acting_keeps_earlier_events(actions: [Event], added: Event, minute: Int) {
