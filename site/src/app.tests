@@ -226,16 +226,15 @@ test "whatever two tabs do, a change is lost only when the grower agrees to drop
     match TabStep.all[rng.below(TabStep.all.size)] {
       :change => {
         now = tab.value("Time in the week").to_int() else panic("the slider has no minute")
+        saved = tab.stored(:local, "greenhouse")
         start_override(tab, "shade", 5 * i, 1)
         later = kept.count(((minute, _)) => minute > now)
         expect tab.is_visible("Drop and continue") == (later > 0)
         if later > 0 {
           expect tab.is_visible("Drop {later.with_noun("later change", "later changes")}?")
-          if rng.below(2) == 0 {
-            tab.click("Keep this week")
-            continue
-          }
-
+          tab.click("Keep this week")
+          expect tab.stored(:local, "greenhouse") == saved
+          start_override(tab, "shade", 5 * i, 1)
           tab.click("Drop and continue")
         }
 
