@@ -115,3 +115,6 @@ test "the vote names each stuck sensor that counts, even when it's split too" {
   expect vote(an_hour_at([15.0, 20.0, 25.0]))
     == "No two sensors agree, so the controller guesses with the middle reading. A, B and C haven't moved for 1 h or more and seem stuck, so it's only guessing."
 }
+
+expect guess(an_hour_at([15.0, 20.0, 25.0]).decision)
+  == "The controller is guessing, because the sensors' vote is split, and sensors A, B and C haven't moved for 1 h or more and seem stuck."
