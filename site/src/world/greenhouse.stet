@@ -78,6 +78,7 @@ pub fn Greenhouse.next(self, events: [Event]) -> Greenhouse {
     climate = bay.truth.climate.next(crop, bay.running, @outdoors, @climates_beside(crop))
     truth = Truth { minute, crop, outdoors, climate }
     bays.push(Bay(truth, bay.setup, bay.decision.memory(), changes_for(truth, events)))
+    prove comes_from(bays[done], bay.setup, bay.decision.memory(), events)
   }
 
   tallies = Crop.all.map(crop => @tally(crop).plus(@bay(crop)))
