@@ -1,4 +1,5 @@
 // The week as far as it has been played. Every minute is kept, so the clock can go back to any.
+import ./alarms/board { Board }
 import ./clock { Minute }
 import ./control/controller { Memory }
 import ./control/crops { Crop }
@@ -12,8 +13,10 @@ pub type Week {
   pub readonly actions: List<Event>,
   entries: List<Entry>,
   minutes: List<Frozen<Greenhouse>>,
+  // Each minute's alarms are kept beside its greenhouse, so that nothing in it can depend on them.
+  boards: List<Frozen<Board>>,
 }
-  claim @now < @minutes.size
+  claim @now < @minutes.size and @boards.size == @minutes.size
   // No minute is skipped or repeated, however fast the clock runs.
   claim every minute in 0..@minutes.size { @minutes[minute].minute == minute }
   // No minute is left over from a course that the week no longer takes.
@@ -24,15 +27,15 @@ pub type Week {
 pub fn Week.new(now: Minute, actions: [Event]) -> Week {
   claim result.now == now and identical(result.actions[..], actions)
 
-  var minutes = List<Frozen<Greenhouse>>(), entries = List<Entry>()
-  play(edit minutes, edit entries, now, actions)
-  Week { now, actions, entries, minutes }
+  var minutes = List<Frozen<Greenhouse>>(), boards = List<Frozen<Board>>(), entries = List<Entry>()
+  play(edit minutes, edit boards, edit entries, now, actions)
+  Week { now, actions, entries, minutes, boards }
 }
 
 pub fn Week.go_to(edit self, minute: Minute) {
   claim @now == minute and identical(@actions, old @actions)
 
-  play(edit @minutes, edit @entries, minute, @actions)
+  play(edit @minutes, edit @boards, edit @entries, minute, @actions)
   @now = minute
 }
 
@@ -56,8 +59,9 @@ pub fn Week.act(edit self, crop: Crop, change: Change) {
   }
 
   @minutes.truncate(now)
+  @boards.truncate(now)
   @entries.retain(entry => entry.minute < now)
-  play(edit @minutes, edit @entries, now, @actions)
+  play(edit @minutes, edit @boards, edit @entries, now, @actions)
 }
 
 pub fn Week.at(self, minute: Int) -> Frozen<Greenhouse> {
@@ -65,6 +69,12 @@ pub fn Week.at(self, minute: Int) -> Frozen<Greenhouse> {
   claim result.minute == minute
 
   @minutes[minute]
+}
+
+pub fn Week.board_at(self, minute: Int) -> Frozen<Board> {
+  require 0 <= minute <= @now
+
+  @boards[minute]
 }
 
 // Moves on to the next minute that has an alert, or else to the end of the week.
@@ -97,6 +107,7 @@ pub fn Week.drops_only(self, agreed: [Event]) -> Bool {
 
 fn play(
   edit minutes: List<Frozen<Greenhouse>>,
+  edit boards: List<Frozen<Board>>,
   edit entries: List<Entry>,
   until: Minute,
   actions: [Event],
@@ -104,7 +115,8 @@ fn play(
   proved require every minute in 0..minutes.size { minutes[minute].minute == minute }
   proved require is_played_from(minutes, actions)
   proved require notes_each_guess(entries, minutes)
-  claim until < minutes.size
+  proved require boards.size == minutes.size
+  claim until < minutes.size and boards.size == minutes.size
   claim is_played_from(minutes, actions)
   claim notes_each_guess(entries, minutes)
   claim every minute in 0..minutes.size { minutes[minute].minute == minute }
@@ -112,8 +124,16 @@ fn play(
   while minutes.size <= until {
     events = events_at(minutes.size, actions)
     next = if minutes.last() is some(latest) { latest.next(events) } else { Greenhouse(events) }
+    board = next_board(if boards.last() is some(latest) { latest.value } else { Board() }, next)
     entries.append(journal.entries(minutes.last(), next, actions))
     minutes.push(Frozen.of(next))
+    boards.push(Frozen.of(board))
+  }
+}
+
+fn next_board(before: Board, house: Greenhouse) -> Board {
+  Board {
+    bays: Crop.all.map(crop => before.bay(crop).next(house.minute, house.bay(crop).decision)),
   }
 }
 
