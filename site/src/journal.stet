@@ -65,10 +65,10 @@ pub spec fn has_alert(written: [Entry], crop: Crop, minute: Int) -> Bool {
 fn changes(events: [Event], minute: Minute, kind: Kind) -> List<Entry> {
   events
     .filter(event => event.minute == minute)
-    .map(event => Entry { minute, crop: event.crop, kind, text: change_text(event.change) })
+    .filter_map(event => change_text(event.change).map(text => Entry { minute, crop: event.crop, kind, text }))
 }
 
-fn change_text(change: Change) -> Text {
+fn change_text(change: Change) -> Text? {
   match change {
     :override(device, override) =>
       "{device.label} overridden to {override.level}% until {clock.stamp(override.until)}."
@@ -78,6 +78,8 @@ fn change_text(change: Change) -> Text {
     :freeze(sensor) => "Sensor {sensor.letter()} froze. The controller isn't told."
     :drift(sensor) => "Sensor {sensor.letter()} began to drift. The controller isn't told."
     :repair(sensor) => "Sensor {sensor.letter()} was serviced."
+    :alarms(:set_limits(limits)) => "The alarm limits were set to {limits.low} and {limits.high} °C."
+    :alarms(:acknowledge(_, _)) => none
   }
 }
 

@@ -1,4 +1,5 @@
 // The week as far as it has been played. Every minute is kept, so the clock can go back to any.
+import ./alarms/alarm { Request }
 import ./alarms/board { Board }
 import ./clock { Minute }
 import ./control/controller { Memory }
@@ -40,17 +41,21 @@ pub fn Week.go_to(edit self, minute: Minute) {
 }
 
 // Makes a change now. Any actions at later minutes belonged to another future, and are dropped.
+// But a change to the alarms can't alter the climate, so it drops none.
 pub fn Week.act(edit self, crop: Crop, change: Change) {
   claim @now == old @now
   claim @actions
-    == (old @actions).filter(action => action.minute <= @now)
-      + [Event { minute: @now, crop, change }]
+    == (if change is :alarms(_) {
+      old @actions
+    } else {
+      (old @actions).filter(action => action.minute <= @now)
+    }) + [Event { minute: @now, crop, change }]
 
   // The past stays as it was.
   claim every minute in 0..@now { identical(@at(minute), (old self).at(minute)) }
 
   now = @now
-  @actions.retain(action => action.minute <= now)
+  if change is not :alarms(_) { @actions.retain(action => action.minute <= now) }
   @actions.push(Event { minute: now, crop, change })
   prove every minute in 0..now {
     identical(events_at(minute, @actions), events_at(minute, old @actions))
@@ -124,23 +129,34 @@ fn play(
   while minutes.size <= until {
     events = events_at(minutes.size, actions)
     next = if minutes.last() is some(latest) { latest.next(events) } else { Greenhouse(events) }
-    board = next_board(if boards.last() is some(latest) { latest.value } else { Board() }, next)
+    board =
+      next_board(if boards.last() is some(latest) { latest.value } else { Board() }, next, actions)
     entries.append(journal.entries(minutes.last(), next, actions))
     minutes.push(Frozen.of(next))
     boards.push(Frozen.of(board))
   }
 }
 
-fn next_board(before: Board, house: Greenhouse) -> Board {
+fn next_board(before: Board, house: Greenhouse, actions: [Event]) -> Board {
   Board {
-    bays: Crop.all.map(crop => before.bay(crop).next(house.minute, house.bay(crop).decision)),
+    bays: Crop.all.map(
+      crop => before.bay(crop)
+        .next(house.minute, house.bay(crop).decision, requests_at(house.minute, crop, actions))
+    ),
   }
 }
 
-// A minute's mishaps come before the grower's actions.
+pub fn requests_at(minute: Int, crop: Crop, actions: [Event]) -> List<Request> {
+  actions.filter_map(action => match action.change {
+    :alarms(request) if action.minute == minute and action.crop == crop => some(request)
+    else => none
+  })
+}
+
+// What happens to the greenhouse itself. A minute's mishaps come before the grower's actions.
 pub fn events_at(minute: Int, actions: [Event]) -> List<Event> {
   mishaps().filter(event => event.minute == minute)
-    + actions.filter(event => event.minute == minute)
+    + actions.filter(event => event.minute == minute and event.change is not :alarms(_))
 }
 
 // Whether each minute is what its events make of the one before. The physics isn't proved free of

@@ -1,5 +1,6 @@
 import ../clock { at }
 import ../experiments
+import ../helpers { acknowledge, set_limits }
 import ../week { Week }
 
 // Each alarm that has cleared: when it stood, and its worst temperature.
@@ -48,4 +49,56 @@ test "two sensors that drift together hide a real chill" {
   week.go_to(at(:tuesday, 4))
   expect week.at(week.now).bay(:cucumbers).truth.climate.temperature < 14.0
   expect Trouble.all.all(trouble => week.board_at(week.now).alarm(:cucumbers, trouble) is none)
+}
+
+fn state(edit week: Week, minute: Minute, crop: Crop, trouble: Trouble) -> Str {
+  week.go_to(minute)
+  alarm = week.board_at(minute).alarm(crop, trouble) else return "clear"
+  if alarm.is_ringing() { "ringing" } else { "quiet" }
+}
+
+test "an acknowledged alarm stands until it clears" {
+  var week = Week(at(:monday, 21, 22), experiments.all[1].actions())
+  acknowledge(edit week, :seedlings, :cold)
+  week.act(:seedlings, :unjam)
+  expect state(edit week, at(:monday, 21, 52), :seedlings, :cold) == "quiet"
+  expect state(edit week, at(:monday, 21, 53), :seedlings, :cold) == "clear"
+}
+
+test "new limits count at once, and an acknowledgment doesn't carry over" {
+  var week = Week(at(:saturday, 12, 9), [])
+  acknowledge(edit week, :lettuce, :hot)
+  week.go_to(at(:saturday, 13))
+  set_limits(edit week, :lettuce, 8, 30)
+  expect state(edit week, at(:saturday, 13, 28), :lettuce, :hot) == "quiet"
+  expect state(edit week, at(:saturday, 13, 29), :lettuce, :hot) == "clear"
+  week.go_to(at(:saturday, 14))
+  set_limits(edit week, :lettuce, 8, 25)
+  expect state(edit week, at(:saturday, 14, 13), :lettuce, :hot) == "clear"
+  expect state(edit week, at(:saturday, 14, 14), :lettuce, :hot) == "ringing"
+}
+
+test "an acknowledgment follows an alarm whose start is moved, but not one that's cut in two" {
+  var week = Week(100, [])
+  set_limits(edit week, :lettuce, 40, 45)
+  week.go_to(200)
+  acknowledge(edit week, :lettuce, :cold)
+  week.go_to(50)
+  set_limits(edit week, :lettuce, 39, 45)
+  expect state(edit week, 200, :lettuce, :cold) == "quiet"
+
+  week.go_to(120)
+  set_limits(edit week, :lettuce, 0, 45)
+  week.go_to(160)
+  set_limits(edit week, :lettuce, 40, 45)
+  expect state(edit week, 200, :lettuce, :cold) == "ringing" and week.actions.size == 5
+}
+
+test "an acknowledgment of an alarm that's quiet by then doesn't put off its ringing" {
+  var week = Week(at(:monday, 16), experiments.all[0].actions())
+  acknowledge(edit week, :cucumbers, :guessing)
+  week.go_to(at(:monday, 15))
+  acknowledge(edit week, :cucumbers, :guessing)
+  expect state(edit week, at(:monday, 18, 59), :cucumbers, :guessing) == "quiet"
+  expect state(edit week, at(:monday, 19), :cucumbers, :guessing) == "ringing"
 }

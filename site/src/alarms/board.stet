@@ -2,7 +2,7 @@
 import ../clock { Minute }
 import ../control/controller { Decision }
 import ../control/crops { Crop }
-import ./alarm { Alarm, Monitor, Trouble }
+import ./alarm { Alarm, Monitor, Request, Trouble }
 import ./limits { Limits, first_limits }
 
 pub data BayAlarms {
@@ -20,13 +20,18 @@ pub fn BayAlarms.monitor(self, trouble: Trouble) -> Monitor {
   }
 }
 
-// The bay's alarms one minute later.
-pub fn BayAlarms.next(self, minute: Minute, decision: Decision) -> BayAlarms {
+// The bay's alarms one minute later, given that minute's decision and requests.
+pub fn BayAlarms.next(self, minute: Minute, decision: Decision, requests: [Request]) -> BayAlarms {
+  limits = match requests.last_where(request => request is :set_limits(_)) {
+    some(:set_limits(latest)) => latest
+    else => @limits
+  }
+
   BayAlarms {
-    limits: @limits,
-    cold: @cold.next(:cold, minute, decision, @limits),
-    hot: @hot.next(:hot, minute, decision, @limits),
-    guessing: @guessing.next(:guessing, minute, decision, @limits),
+    limits,
+    cold: @cold.next(:cold, minute, decision, limits, requests),
+    hot: @hot.next(:hot, minute, decision, limits, requests),
+    guessing: @guessing.next(:guessing, minute, decision, limits, requests),
   }
 }
 
@@ -42,4 +47,9 @@ pub fn Board.bay(self, crop: Crop) -> read BayAlarms { @bays[Int(crop)] }
 
 pub fn Board.alarm(self, crop: Crop, trouble: Trouble) -> Alarm? {
   @bay(crop).monitor(trouble).alarm
+}
+
+// The standing alarms, from west to east, and then cold, hot and guessing.
+pub fn Board.alarms(self) -> List<Alarm> {
+  Crop.all.flat_map(crop => Trouble.all.filter_map(trouble => @alarm(crop, trouble)))
 }

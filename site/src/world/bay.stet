@@ -1,4 +1,5 @@
 // One bay at one minute: the truth, what the controller made of it, and what's really running.
+import ../alarms/alarm { Request }
 import ../clock { Minute }
 import ../control/controller { Decision, Inputs, Memory }
 import ../control/crops { Crop }
@@ -19,6 +20,8 @@ pub type Change =
   | freeze(Sensor)
   | drift(Sensor)
   | repair(Sensor)
+  // The week hands these to the bay's alarms, and never to the Bay.
+  | alarms(Request)
 
 // Whether this starts, replaces or cancels the device's override.
 pub spec fn Change.is_for(self, device: Device) -> Bool {
@@ -180,6 +183,7 @@ fn Bay.setup_after(self, change: Change) -> Setup {
       setup.sensors[Int(sensor)] = :drifting(@truth.minute)
     }
     :repair(sensor) => setup.sensors[Int(sensor)] = :sound
+    :alarms(_) => {}
   }
 
   setup
@@ -190,7 +194,7 @@ spec fn Bay.has_fault(self, change: Change) -> Bool {
     :jam => @is_jammed()
     :freeze(sensor) => @health(sensor) is :frozen(_)
     :drift(sensor) => @health(sensor) is :drifting(_)
-    :override(_, _) | :release(_) | :unjam | :repair(_) => false
+    :override(_, _) | :release(_) | :unjam | :repair(_) | :alarms(_) => false
   }
 }
 
