@@ -1,8 +1,12 @@
 // What's worth writing down about a minute, found by comparing it with the one before.
+import ./alarms/alarm { Alarm, Trouble, minutes_to_clear, quiet_minutes }
+import ./alarms/board { Board }
+import ./alarms/limits { Limits }
 import ./clock { Minute }
 import ./control/crops { Crop }
 import ./control/equipment { Device }
 import ./control/guess_alert { all_clear_minutes }
+import ./control/voting { Sensor }
 import ./explain
 import ./world/bay { Bay, Change }
 import ./world/climate { germination_minutes }
@@ -24,13 +28,6 @@ pub fn Entry.place(self) -> Str { @crop?.label else "All bays" }
 type Note = (Kind, Text)
 
 pub fn entries(before: Frozen<Greenhouse>?, now: Greenhouse, actions: [Event]) -> List<Entry> {
-  claim every crop: Crop {
-    if now.bay(crop).has_guess_alert()
-        and not (before is some(earlier) and earlier.bay(crop).has_guess_alert()) {
-      has_alert(result, crop, now.minute)
-    }
-  }
-
   minute = now.minute
   var found = changes(mishaps(), minute, :hardware) + changes(actions, minute, :grower)
   if before is some(earlier) {
@@ -45,11 +42,34 @@ pub fn entries(before: Frozen<Greenhouse>?, now: Greenhouse, actions: [Event]) -
     }
   }
 
-  // Even the week's first minute mustn't guess in silence.
+  found
+}
+
+pub fn alarm_entries(before: Board, now: Board, house: Greenhouse) -> List<Entry> {
+  claim every crop: Crop {
+    every trouble: Trouble {
+      if now.alarm(crop, trouble)?.rang == house.minute { has_alert(result, crop, house.minute) }
+    }
+  }
+
+  minute = house.minute
+  var found = List<Entry>()
   for crop in Crop.all {
-    had_alert = before is some(earlier) and earlier.bay(crop).has_guess_alert()
-    if guess_note(had_alert, now.bay(crop)) is some((kind, text)) {
-      found.push(Entry { minute, crop, kind, text })
+    for trouble in Trouble.all {
+      earlier = before.alarm(crop, trouble)
+      if now.alarm(crop, trouble) is some(standing) {
+        if standing.rang == minute {
+          text = ringing_text(earlier, standing, house.bay(crop), now.bay(crop).limits)
+          found.push(Entry { minute, crop, kind: :alert, text })
+        }
+
+        if standing.quiet?.since == minute {
+          text = "The {trouble.name} alarm was acknowledged."
+          found.push(Entry { minute, crop, kind: :grower, text })
+        }
+      } else if earlier is not none {
+        found.push(Entry { minute, crop, kind: :clear, text: clear_text(trouble) })
+      }
     }
   }
 
@@ -65,7 +85,8 @@ pub spec fn has_alert(written: [Entry], crop: Crop, minute: Int) -> Bool {
 fn changes(events: [Event], minute: Minute, kind: Kind) -> List<Entry> {
   events
     .filter(event => event.minute == minute)
-    .filter_map(event => change_text(event.change).map(text => Entry { minute, crop: event.crop, kind, text }))
+    .filter_map(event => change_text(event.change)
+      .map(text => Entry { minute, crop: event.crop, kind, text }))
 }
 
 fn change_text(change: Change) -> Text? {
@@ -78,7 +99,9 @@ fn change_text(change: Change) -> Text? {
     :freeze(sensor) => "Sensor {sensor.letter()} froze. The controller isn't told."
     :drift(sensor) => "Sensor {sensor.letter()} began to drift. The controller isn't told."
     :repair(sensor) => "Sensor {sensor.letter()} was serviced."
-    :alarms(:set_limits(limits)) => "The alarm limits were set to {limits.low} and {limits.high} °C."
+    :alarms(:set_limits(limits)) =>
+      "The alarm limits were set to {limits.low} and {limits.high} °C."
+    // alarm_entries notes this, if it quiets an alarm.
     :alarms(:acknowledge(_, _)) => none
   }
 }
@@ -120,13 +143,35 @@ fn vote_notes(before: Bay, now: Bay) -> List<Note> {
   notes
 }
 
-fn guess_note(had_alert: Bool, now: Bay) -> Note? {
-  match (had_alert, now.has_guess_alert()) {
-    (false, true) => (:alert, explain.guess(now.decision))
-    (true, false) =>
-      (:clear, "The controller stopped guessing {clock.duration_text(all_clear_minutes)} ago.")
-    else => none
+fn ringing_text(earlier: Alarm?, ringing: Alarm, bay: Bay, limits: Limits) -> Text {
+  trouble = ringing.trouble
+  quiet = earlier?.quiet else {
+    if trouble == :guessing { return explain.guess(bay.decision) }
+    return "{trouble.label}, {figures(trouble, bay, limits)}"
   }
+
+  again: Text = if ringing.rang == quiet.until() {
+    "The {trouble.name} alarm still stands after {clock.duration_text(quiet_minutes)}, and rings again"
+  } else {
+    "It's worse than when it was acknowledged, so the {trouble.name} alarm rings again"
+  }
+
+  if trouble == :guessing { "{again}." } else { "{again}, {figures(trouble, bay, limits)}" }
+}
+
+fn figures(trouble: Trouble, bay: Bay, limits: Limits) -> Text {
+  temperature = trouble.temperature(bay.decision)
+  limit = if trouble == :cold { limits.low } else { limits.high }
+  text = "at {temperature} °C against a limit of {limit} °C."
+  if not bay.decision.situation.is_guessing() { return text }
+  sensor = Sensor.all.first_where(one => bay.reading(one).temperature == temperature)
+    else panic("in a guess, an alarm goes by one sensor")
+  "{text} That's sensor {sensor.letter()}'s reading, since the belief is only a guess."
+}
+
+table clear_text(trouble: Trouble) -> Text {
+  :guessing => "The controller stopped guessing {clock.duration_text(all_clear_minutes)} ago."
+  _         => "The {trouble.name} alarm cleared, after {clock.duration_text(minutes_to_clear)} within its limit."
 }
 
 fn dew_notes(before: Bay, now: Bay) -> List<Note> {

@@ -1,6 +1,7 @@
 import ./clock { at }
 import ./control/voting { Sensor }
 import ./experiments
+import ./helpers { acknowledge, set_limits }
 import ./week { Week }
 
 fn guess_entries(week: Week) -> List<(Text, Crop?, Kind)> {
@@ -60,6 +61,48 @@ test "a minute's break in the guessing brings neither an all clear nor a second 
 test "a grower who ignores the alert still loses the crop" {
   week = fool_the_vote(clock.last_minute)
   expect week.at(week.now).bay(:cucumbers).truth.climate.mold > 99.0
+}
+
+fn alarm_notes(week: Week) -> List<Text> {
+  week.entries_so_far()
+    .filter(entry => ["alarm", "limit", "guessing"].any(word => entry.text.contains(word)))
+    .map(entry => "{clock.stamp(entry.minute)} {entry.place()} {entry.kind.label}: {entry.text}")
+}
+
+test "an alarm rings again each time that it's 3 °C worse, but not while it's left ringing" {
+  var week = Week(at(:monday, 21, 22), experiments.all[1].actions())
+  acknowledge(edit week, :seedlings, :cold)
+  week.go_to(at(:monday, 23, 39))
+  acknowledge(edit week, :seedlings, :cold)
+  week.go_to(at(:tuesday, 9))
+  again = "Seedlings Alert: It's worse than when it was acknowledged, so the cold alarm rings again"
+  expect alarm_notes(week) == [
+    "Mon 21:22 Seedlings Alert: Too cold, at 15.5 °C against a limit of 16 °C.",
+    "Mon 21:22 Seedlings You: The cold alarm was acknowledged.",
+    "Mon 23:39 {again}, at 12.5 °C against a limit of 16 °C.",
+    "Mon 23:39 Seedlings You: The cold alarm was acknowledged.",
+    "Tue 02:26 {again}, at 9.5 °C against a limit of 16 °C.",
+    "Tue 08:38 Seedlings All clear: The cold alarm cleared, after 30 min within its limit.",
+  ]
+}
+
+test "a guess rings again after 4 hours, and a chill behind it names its sensor" {
+  var week = fool_the_vote(at(:monday, 14, 55))
+  acknowledge(edit week, :cucumbers, :guessing)
+  week.go_to(at(:monday, 20))
+  expect alarm_notes(week) == [
+    "Mon 14:55 Cucumbers Alert: The controller is guessing, because sensors A and B haven't moved for 1 h or more and seem stuck.",
+    "Mon 14:55 Cucumbers You: The guessing alarm was acknowledged.",
+    "Mon 18:55 Cucumbers Alert: The guessing alarm still stands after 4 h, and rings again.",
+    "Mon 19:08 Cucumbers Alert: Too cold, at 15.0 °C against a limit of 16 °C. That's sensor C's reading, since the belief is only a guess.",
+  ]
+}
+
+test "limits that take back an alarm in its first minute take back its entries too" {
+  var week = Week(at(:monday, 21, 22), experiments.all[1].actions())
+  acknowledge(edit week, :seedlings, :cold)
+  set_limits(edit week, :seedlings, 5, 28)
+  expect alarm_notes(week) == ["Mon 21:22 Seedlings You: The alarm limits were set to 5 and 28 °C."]
 }
 
 // The rest of this file works the guesses out again from the readings and the vote, with no memory.

@@ -129,9 +129,10 @@ fn play(
   while minutes.size <= until {
     events = events_at(minutes.size, actions)
     next = if minutes.last() is some(latest) { latest.next(events) } else { Greenhouse(events) }
-    board =
-      next_board(if boards.last() is some(latest) { latest.value } else { Board() }, next, actions)
+    earlier = boards.last() else Frozen.of(Board())
+    board = next_board(earlier.value, next, actions)
     entries.append(journal.entries(minutes.last(), next, actions))
+    entries.append(journal.alarm_entries(earlier.value, board, next))
     minutes.push(Frozen.of(next))
     boards.push(Frozen.of(board))
   }

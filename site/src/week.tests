@@ -17,6 +17,7 @@ test "any going back and forth ends as one straight run of the same actions does
   week.go_to(100)
   straight = Week(100, week.actions)
   expect week.at(100) == straight.at(100) and week.entries_so_far() == straight.entries_so_far()
+  expect week.board_at(100) == straight.board_at(100)
 }
 
 test "an override runs for just the minutes that were asked for" (
