@@ -7,7 +7,7 @@ import ./control/crops { Crop }
 import ./control/equipment { Device }
 import ./experiments { Experiment }
 import ./saved { Bookmark, Saved, opening_minute }
-import ./week { Week }
+import ./week { Ring, Week }
 import ./world/bay { Change }
 import ./world/greenhouse { Event }
 
@@ -29,6 +29,9 @@ pub var is_playing = false
 pub var speed = Speed.steady
 pub var crop = @bookmark.value.crop
 
+// The rings of the minute in which Play was pressed, which it goes on from.
+var heard: List<Ring> = []
+
 pub var overriding: Device? = none
 
 pub live house = @week.at(@week.now)
@@ -41,7 +44,10 @@ task run_clock {
 
   loop {
     await sleep(tick)
-    skip(@speed.minutes_a_tick)
+    stopped_at = @week.play_on(clock.within_week(@week.now + @speed.minutes_a_tick), @heard)
+    @heard = []
+    if stopped_at is some(ring) { @crop = ring.crop }
+    if stopped_at is not none or @week.is_over() { @is_playing = false }
   }
 }
 
@@ -87,8 +93,12 @@ pub fn go_to_next_alert() {
   }
 }
 
+pub fn play_or_pause() {
+  @is_playing = not @is_playing and not @week.is_over()
+  @heard = @week.rings_now()
+}
+
 pub fn skip(minutes: Int) { go_to(@week.now + minutes) }
-pub fn play_or_pause() { @is_playing = not @is_playing and not @week.is_over() }
 pub fn set_speed(chosen: Speed) { @speed = chosen }
 pub fn choose(chosen: Crop) { @crop = chosen }
 

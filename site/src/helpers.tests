@@ -1,5 +1,5 @@
 // Helpers that several files of tests share.
-import test_tabs { BrowserTab, css }
+import test_tabs { BrowserTab, becomes_true, css }
 import ./alarms/alarm { Trouble }
 import ./alarms/limits { Limits }
 import ./clock { Day }
@@ -12,6 +12,14 @@ pub fn time_shown(tab: BrowserTab) -> Text { text_of(tab, ".clock") }
 
 pub fn slide_to(tab: BrowserTab, day: Day, hours: Int, minutes: Int) {
   tab.type("Time in the week", "{clock.at(day, hours, minutes: minutes)}")
+}
+
+pub fn chosen_bay(tab: BrowserTab) -> Text { text_of(tab, "[role=tab][aria-selected=true] b") }
+
+// Waits for Play to pause by itself, and says when and at which bay it did.
+pub fn next_pause(tab: BrowserTab) -> Text {
+  expect becomes_true(1m, () => tab.is_visible("Play"))
+  "{time_shown(tab)}, {chosen_bay(tab)}"
 }
 
 pub fn start_override(tab: BrowserTab, device: Str, level: Int, minutes: Int) {

@@ -1,5 +1,5 @@
 // The week as far as it has been played. Every minute is kept, so the clock can go back to any.
-import ./alarms/alarm { Request }
+import ./alarms/alarm { Request, Trouble }
 import ./alarms/board { Board }
 import ./clock { Minute }
 import ./control/controller { Memory }
@@ -89,6 +89,33 @@ pub fn Week.go_to_next_alert(edit self) {
   while not @is_over() {
     @go_to(@now + 1)
     if @entries.any(entry => entry.minute == @now and entry.kind == :alert) { return }
+  }
+}
+
+// One start of an alarm's ringing.
+pub data Ring { minute: Minute, crop: Crop, trouble: Trouble }
+
+// Those of this minute, from west to east. One that was acknowledged in it still started.
+pub fn Week.rings_now(self) -> List<Ring> {
+  var rings = List<Ring>()
+  for crop in Crop.all {
+    for trouble in Trouble.all {
+      if @board_at(@now).alarm(crop, trouble)?.rang == @now {
+        rings.push(Ring { minute: @now, crop, trouble })
+      }
+    }
+  }
+
+  rings
+}
+
+// Moves the clock on, but not past a ring that the grower hasn't heard. Returns the ring that it
+// stopped at, which may be one that a change has just started in this very minute.
+pub fn Week.play_on(edit self, until: Minute, heard: [Ring]) -> Ring? {
+  loop {
+    unheard = @rings_now().first_where(ring => not heard.has(ring))
+    if unheard is not none or @now >= until { return unheard }
+    @go_to(@now + 1)
   }
 }
 
