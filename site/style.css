@@ -18,6 +18,7 @@ html, body { background: var(--page); }
 
 @media (height >= 36rem) {
   html { scroll-padding-top: 11rem; }
+  html:has(.banner p) { scroll-padding-top: 15rem; }
   .top { position: sticky; top: 0; z-index: 5; }
 }
 

@@ -4,6 +4,7 @@ import widgets/tabs
 import widgets/toasts
 import ./desk
 import ./rules  // A release proves only the modules that the page imports.
+import ./views/alarm_board { AlarmBanner, AlarmBoard }
 import ./views/ballot { Ballot }
 import ./views/bay_tabs { BayTabs }
 import ./views/charts { Charts }
@@ -17,9 +18,11 @@ import ./views/timeline { Timeline }
 import ./views/toolbar { Toolbar }
 import ./week { Week }
 
-// No change drops another, unless the grower has agreed to lose it.
-claim before Week.act(current, _, _) {
-  (every action in current.actions { action.minute <= current.now })
+// No change drops another, unless the grower has agreed to lose it. Week.act claims that a change
+// to the alarms drops none.
+claim before Week.act(current, _, change) {
+  change is :alarms(_)
+    or (every action in current.actions { action.minute <= current.now })
     or any desk.may_drop(agreed) returned is_accepted { is_accepted and current.drops_only(agreed) }
 }
 
@@ -28,7 +31,9 @@ view Page() {
     <header class="top">
       <Toolbar/>
       <Timeline/>
+      <AlarmBanner/>
     </header>
+    <AlarmBoard/>
     if desk.week.is_over() { <Ending/> }
     <main>
       <div class="house"><Scene/><BayTabs/></div>

@@ -2,6 +2,7 @@
 import storage
 import widgets/dialog
 import widgets/toasts
+import ./alarms/alarm { Alarm }
 import ./clock { Minute }
 import ./control/crops { Crop }
 import ./control/equipment { Device }
@@ -35,6 +36,7 @@ var heard: List<Ring> = []
 pub var overriding: Device? = none
 
 pub live house = @week.at(@week.now)
+pub live board = @week.board_at(@week.now)
 pub live chosen_bay = @house.bay(@crop)
 
 // The clock waits while an override is being filled in, or a change is being asked about. So the
@@ -135,6 +137,12 @@ fn may_drop(actions: [Event]) -> Bool {
 }
 
 fn later_changes(count: Int) -> Text { count.with_noun("later change", "later changes") }
+
+// A change to the alarms drops no later one, so there's nothing to ask.
+pub fn acknowledge(ringing: Alarm) {
+  @week.act(ringing.crop, :alarms(:acknowledge(ringing.trouble, ringing.raised)))
+  save_actions()
+}
 
 pub fn open_override(device: Device) { @overriding = device }
 pub fn close_override() { @overriding = none }

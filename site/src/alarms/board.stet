@@ -49,7 +49,7 @@ pub fn Board.alarm(self, crop: Crop, trouble: Trouble) -> Alarm? {
   @bay(crop).monitor(trouble).alarm
 }
 
-// The standing alarms, from west to east, and then cold, hot and guessing.
+// The standing alarms. Ties keep their order, from west to east and then cold, hot and guessing.
 pub fn Board.alarms(self) -> List<Alarm> {
-  Crop.all.flat_map(crop => Trouble.all.filter_map(trouble => @alarm(crop, trouble)))
+  Crop.all.flat_map(crop => Trouble.all.filter_map(trouble => @alarm(crop, trouble))).sorted_by(standing => (not standing.is_ringing(), standing.raised))
 }

@@ -1,11 +1,13 @@
 // A tab under each bay, with what the controller believes about it, and the truth.
 import widgets/tabs
+import ../alarms/alarm { Trouble }
 import ../control/crops { Crop }
 import ../control/dew { Risk }
 import ../control/equipment { Device }
 import ../desk
 import ../units { tenths }
 import ../world/bay { Bay }
+import ./alarm_board { Bell }
 
 pub view BayTabs() {
   <tabs.Tabs
@@ -30,6 +32,13 @@ view Summary(bay: Bay) {
       "truly {tenths(@climate.temperature)} °C · {tenths(@climate.humidity())}%"
     </small>
     <span class="badges">
+      for trouble in Trouble.all {
+        if desk.board.alarm(bay.crop(), trouble) is some(standing) {
+          <span class="badge danger tab-alarm">
+            <Bell is_ringing={standing.is_ringing()}/>{trouble.label}
+          </span>
+        }
+      }
       <RiskBadge risk={bay.decision.situation.dew.risk}/>
       if bay.decision.vote.left_out is some(sensor) {
         <span class="badge warning">"{sensor.letter()} out"</span>

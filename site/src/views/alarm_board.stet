@@ -1,0 +1,72 @@
+// The standing alarms of every bay, and the banner that stays in sight while any of them rings.
+import icons { Icon }
+import ../alarms/alarm { Alarm, Quiet }
+import ../clock { Minute }
+import ../desk
+
+live standing = desk.board.alarms()
+
+pub view AlarmBanner() {
+  live ringing = @standing.filter(one => one.is_ringing())
+
+  <div class="banner" class.sr-only={@ringing.is_empty()} role="alert">
+    if not @ringing.is_empty() {
+      <Icon name={icons.bell_ring}/>
+      <p>
+        <b>"{@ringing.size.with_noun("alarm is", "alarms are")} ringing. "</b>
+        "{@ringing.map(title).join(". ")}."
+      </p>
+      <button class="small" aria-label="Show alarms" on.click={Window.scroll_to("desk")}>
+        "Show"
+      </button>
+    }
+  </div>
+}
+
+pub view AlarmBoard() {
+  <section class="panel alarm-board">
+    <header>
+      <h2>"Alarms"</h2>
+      if @standing.is_empty() { <p class="muted">"No bay has an alarm."</p> }
+    </header>
+    if not @standing.is_empty() {
+      <ol>
+        for one in @standing key title(one) { <AlarmRow shown={one}/> }
+      </ol>
+    }
+  </section>
+}
+
+view AlarmRow(shown: Alarm) {
+  <li class="alarm" class.ringing={shown.is_ringing()} tabindex="-1">
+    <Bell is_ringing={shown.is_ringing()}/>
+    <p class="about">
+      <b>{title(shown)}</b>
+      <span>"Raised {clock.stamp(shown.raised)}"</span>
+      if shown.trouble != :guessing { <span>"Worst {shown.worst} °C"</span> }
+      <span class="state">
+        if shown.quiet is some(quiet) { "Quiet until {end_text(quiet)}" } else { "Ringing" }
+      </span>
+    </p>
+    if shown.is_ringing() {
+      <button
+        aria-label="Acknowledge {title(shown)}"
+        disabled={desk.week.is_over()}
+        on.click={desk.acknowledge(shown)}
+      >
+        "Acknowledge"
+      </button>
+    }
+  </li>
+}
+
+pub view Bell(is_ringing: Bool) {
+  <Icon name={if is_ringing { icons.bell_ring } else { icons.bell_off }}/>
+}
+
+fn title(shown: Alarm) -> Text { "{shown.crop.label}: {shown.trouble.label.lower_ascii()}" }
+
+fn end_text(quiet: Quiet) -> Text {
+  if Minute.of(quiet.until()) is some(end) { return clock.stamp(end) }
+  "{clock.time_text(quiet.until() % clock.day)} next Monday"
+}

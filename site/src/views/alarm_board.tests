@@ -1,0 +1,110 @@
+import test_tabs { BrowserTab, css, open_tab, wait }
+import ../helpers { chosen_bay, next_pause, slide_to, text_of, time_shown }
+
+with test_tabs
+
+fn board_text(tab: BrowserTab) -> Text { text_of(tab, ".alarm .about > *") }
+
+test "the frost rings again each time that it's 3 °C worse, and Next alert stops there too" {
+  set_time_limit(120s)
+  tab = open_tab("/")
+  tab.type("Speed", "4 h/s")
+  tab.click("Jam a vent before the frost")
+  cold = "Seedlings: too cold | Raised Mon 21:22"
+  expect next_pause(tab) == "Monday 21:22, Seedlings"
+  expect board_text(tab) == "{cold} | Worst 15.5 °C | Ringing"
+  expect text_of(tab, ".banner p") == "1 alarm is ringing. Seedlings: too cold."
+
+  tab.click("Acknowledge Seedlings: too cold")
+  expect board_text(tab) == "{cold} | Worst 15.5 °C | Quiet until Tue 01:22"
+  expect text_of(tab, ".banner p") == "" and text_of(tab, ".tab-seedlings .tab-alarm") == "Too cold"
+  tab.click("Play")
+  expect next_pause(tab) == "Monday 23:39, Seedlings"
+  expect board_text(tab) == "{cold} | Worst 12.5 °C | Ringing"
+
+  tab.click("Acknowledge Seedlings: too cold")
+  tab.click("Next alert")
+  expect time_shown(tab) == "Tuesday 02:26" and board_text(tab) == "{cold} | Worst 9.5 °C | Ringing"
+  slide_to(tab, :tuesday, 8, 37)
+  expect board_text(tab) == "{cold} | Worst 8.6 °C | Ringing"
+  tab.click("+1 min")
+  expect board_text(tab) == "" and tab.is_visible("No bay has an alarm.")
+  expect text_of(tab, ".banner p, .tab-alarm") == ""
+}
+
+test "the board puts ringing alarms first, and then the earliest, whichever bay is chosen" {
+  set_time_limit(120s)
+  tab = open_tab("/")
+  tab.type("Speed", "4 h/s")
+  tab.click("Fool the vote")
+  expect next_pause(tab) == "Monday 14:55, Cucumbers"
+  tab.click("Acknowledge Cucumbers: guessing")
+  for time in ["18:55", "19:08"] {
+    tab.click("Play")
+    expect next_pause(tab) == "Monday {time}, Cucumbers"
+    tab.click(css(".tab-lettuce"))
+  }
+
+  guessing = "Cucumbers: guessing | Raised Mon 14:55"
+  cold = "Cucumbers: too cold | Raised Mon 19:08 | Worst 15.0 °C | Ringing"
+  expect board_text(tab) == "{guessing} | Ringing | {cold}"
+  expect text_of(tab, ".banner p")
+    == "2 alarms are ringing. Cucumbers: guessing. Cucumbers: too cold."
+  expect text_of(tab, ".tab-cucumbers .tab-alarm") == "Too cold | Guessing"
+  expect tab.count(css(".tab-alarm")) == 2
+  tab.click("Acknowledge Cucumbers: guessing")
+  expect board_text(tab) == "{cold} | {guessing} | Quiet until Mon 23:08"
+    and chosen_bay(tab) == "Lettuce"
+}
+
+test "Play pauses again where an alarm started, though it was acknowledged in that minute" {
+  tab = open_tab("/")
+  slide_to(tab, :thursday, 13, 11)
+  tab.click("Acknowledge Lettuce: too hot")
+  slide_to(tab, :thursday, 13, 0)
+  tab.click("Play")
+  expect next_pause(tab) == "Thursday 13:11, Lettuce"
+}
+
+test "another tab's acknowledgment counts from its own minute" {
+  first = open_tab("/")
+  slide_to(first, :thursday, 13, 0)
+  first.click("+1 h")
+  expect board_text(first).starts_with("Lettuce: too hot | Raised Thu 13:11 |")
+  expect text_of(first, ".alarm .state") == "Ringing"
+  open_tab("/").click("Acknowledge Lettuce: too hot")
+  expect text_of(first, ".alarm .state") == "Quiet until Thu 18:00"
+  slide_to(first, :thursday, 13, 59)
+  expect text_of(first, ".alarm .state") == "Ringing"
+
+  // This is in the past of the other, and asks nothing.
+  first.click("Acknowledge Lettuce: too hot")
+  first.click("+1 min")
+  expect text_of(first, ".alarm .state") == "Quiet until Thu 17:59"
+}
+
+test "4 hours can end after the week does, and nothing is acknowledged in its last minute" {
+  set_time_limit(120s)
+  tab = open_tab("/")
+  slide_to(tab, :sunday, 21, 0)
+  tab.click("Freeze sensor A")
+  tab.click("Freeze sensor B")
+  slide_to(tab, :sunday, 23, 59)
+  expect tab.is_disabled("Acknowledge Tomatoes: guessing")
+  slide_to(tab, :sunday, 22, 30)
+  tab.click("Acknowledge Tomatoes: guessing")
+  expect text_of(tab, ".alarm .state") == "Quiet until 02:30 next Monday"
+}
+
+test "on a phone, the banner stays in sight at the foot of the page, and leads to the board" {
+  tab = open_tab("/")
+  tab.resize(360, 740)
+  slide_to(tab, :thursday, 14, 0)
+  tab.click("Next page")
+  expect tab.bounding_box(css(".alarm")).y < 0.0
+  expect 0.0 <= tab.bounding_box(css(".banner")).y < 250.0
+  tab.click("Show alarms")
+  wait(1s)
+  expect tab.bounding_box(css(".banner")).y < tab.bounding_box(css(".alarm")).y < 500.0
+  expect not tab.overflows_horizontally(css("html"))
+}
