@@ -65,5 +65,5 @@ main, .bay-panel, .controls { display: grid; grid-template-columns: minmax(0, 1f
   main { grid-template-columns: minmax(0, 1fr) 26rem; grid-template-rows: auto 1fr; }
   .house { grid-area: 1 / 1; z-index: 1; }
   .bay-panel { grid-area: 1 / 1 / 3 / 3; grid-template: subgrid / subgrid; }
-  .controls { grid-area: 1 / 2 / 3; grid-template-rows: auto auto 1fr; }
+  .controls { grid-area: 1 / 2 / 3; grid-template-rows: auto auto auto 1fr; }
 }

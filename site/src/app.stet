@@ -9,6 +9,7 @@ import ./views/ballot { Ballot }
 import ./views/bay_tabs { BayTabs }
 import ./views/charts { Charts }
 import ./views/devices { Devices }
+import ./views/limits_form { LimitsForm, LimitsPanel }
 import ./views/logbook { Logbook }
 import ./views/override_form { OverrideForm }
 import ./views/scene { Scene }
@@ -39,7 +40,8 @@ view Page() {
       <div class="house"><Scene/><BayTabs/></div>
       <tabs.Panel id="bays" class="bay-panel">
         <div class="controls">
-          <Devices bay={desk.chosen_bay}/><Ballot bay={desk.chosen_bay}/><Suggestions/>
+          <Devices bay={desk.chosen_bay}/><Ballot bay={desk.chosen_bay}/>
+          <LimitsPanel/><Suggestions/>
         </div>
         <Charts/>
       </tabs.Panel>
@@ -47,6 +49,7 @@ view Page() {
       <Logbook/>
     </main>
     if desk.overriding is some(device) { <OverrideForm device={device}/> }
+    if desk.is_setting_limits { <LimitsForm/> }
     <dialog.ConfirmDialog/>
     <toasts.ToastList/>
   </div>

@@ -113,7 +113,7 @@ test "nothing can be changed in the week's last minute" {
   // That's four Overrides, a Cancel, a Jam, and two buttons for each sensor.
   expect tab.count(usable) == 12
   tab.click("+1 min")
-  expect tab.count(usable) == 0
+  expect tab.count(usable) == 0 and tab.is_disabled("Change limits")
 }
 
 test "the chosen bay and each kind of change are saved at once, though the clock stands still" {

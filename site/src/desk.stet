@@ -3,6 +3,7 @@ import storage
 import widgets/dialog
 import widgets/toasts
 import ./alarms/alarm { Alarm }
+import ./alarms/limits { Limits }
 import ./clock { Minute }
 import ./control/crops { Crop }
 import ./control/equipment { Device }
@@ -34,15 +35,16 @@ pub var crop = @bookmark.value.crop
 var heard: List<Ring> = []
 
 pub var overriding: Device? = none
+pub var is_setting_limits = false
 
 pub live house = @week.at(@week.now)
 pub live board = @week.board_at(@week.now)
 pub live chosen_bay = @house.bay(@crop)
 
-// The clock waits while an override is being filled in, or a change is being asked about. So the
+// The clock waits while a form is being filled in, or a change is being asked about. So the
 // change is made at the minute that the grower chose, and the end that it states stays true.
 task run_clock {
-  run while @is_playing and @overriding is none and not act.running
+  run while @is_playing and @overriding is none and not @is_setting_limits and not act.running
 
   loop {
     await sleep(tick)
@@ -144,6 +146,13 @@ pub fn acknowledge(ringing: Alarm) {
   save_actions()
 }
 
+pub fn set_limits(chosen: Limits) {
+  @week.act(@crop, :alarms(:set_limits(chosen)))
+  save_actions()
+}
+
+pub fn open_limits() { @is_setting_limits = true }
+pub fn close_limits() { @is_setting_limits = false }
 pub fn open_override(device: Device) { @overriding = device }
 pub fn close_override() { @overriding = none }
 

@@ -29,6 +29,13 @@ pub fn start_override(tab: BrowserTab, device: Str, level: Int, minutes: Int) {
   tab.click("Start override")
 }
 
+pub fn enter_limits(tab: BrowserTab, low: Str, high: Str) {
+  tab.click("Change limits")
+  tab.type("Low limit (°C)", low)
+  tab.type("High limit (°C)", high)
+  tab.press("enter")
+}
+
 pub fn set_limits(edit week: Week, crop: Crop, low: Int, high: Int) {
   week.act(crop, :alarms(:set_limits(Limits { low, high })))
 }
