@@ -1,4 +1,5 @@
 // The charts' data. Paths have the minute as x and the value itself as y, and the SVG scales them.
+import ./alarms/limits { Limits }
 import ./clock { Minute }
 import ./control/crops { Crop }
 import ./control/voting { Reading, Sensor }
@@ -90,15 +91,39 @@ pub fn Frame.steps(self, week: Week, level_of: fn(Bay) -> Int) -> Text {
   path + "H{@now + 1}V0Z"
 }
 
+// The alarm limits that count from this minute until the next step's.
+pub data LimitStep { from: Int, limits: Limits }
+
+pub fn Frame.limit_steps(self, week: Week) -> List<LimitStep> {
+  var found = List<LimitStep>()
+  for from in @start()..=@now {
+    current = week.board_at(from).bay(@crop).limits
+    if found.last()?.limits != current { found.push(LimitStep { from, limits: current }) }
+  }
+
+  found
+}
+
+pub fn Frame.limit_path(self, steps: [LimitStep], limit_of: fn(Limits) -> Int) -> Text {
+  var path = "M{@start()} {limit_of(steps[0].limits)}"
+  for step in steps[1..] { path += "H{step.from}V{limit_of(step.limits)}" }
+  path + "H{@now + 1}"
+}
+
 pub data Axis { low: Int, high: Int, step: Int }
 
-pub fn Axis.new(measure: Measure, lines: [Line]) -> Axis {
+pub fn Axis.new(measure: Measure, lines: [Line], limit_steps: [LimitStep] = []) -> Axis {
   var low = measure.low, high = measure.high
   for line in lines {
     for (_, value) in line.points {
       low = min(low, value.round_to(2).floor().to_int_clamped())
       high = max(high, value.round_to(2).ceil().to_int_clamped())
     }
+  }
+
+  for shown in limit_steps {
+    low = min(low, shown.limits.low)
+    high = max(high, shown.limits.high)
   }
 
   step = measure.step * (high - low).ceil_div(5 * measure.step)

@@ -31,6 +31,7 @@ figcaption b, .inspected { margin-right: auto; }
 }
 
 .key.truth::before { height: 6px; }
+.key.limit::before { background: repeating-linear-gradient(90deg, var(--tone) 0 6px, transparent 0 10px); }
 .key.comfort::before, .key.hazard::before { height: 0.7rem; }
 
 .plot { display: block; width: 100%; height: 100%; touch-action: pan-y; cursor: crosshair; }
@@ -39,6 +40,7 @@ path { vector-effect: non-scaling-stroke; fill: var(--tone); }
 .truth { --tone: var(--truth); stroke-width: 6; }
 .belief { --tone: var(--foreground); stroke-width: 1.4; }
 .sensor { --tone: var(--sensor); stroke-width: 1.2; }
+.limit { --tone: var(--destructive); stroke-width: 1.4; stroke-dasharray: 5 4; }
 .comfort { --tone: color-mix(in oklab, var(--success-mark) 13%, transparent); }
 .hazard { --tone: color-mix(in oklab, var(--destructive) 18%, transparent); }
 .grid { stroke: var(--border); }

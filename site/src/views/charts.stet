@@ -38,6 +38,7 @@ var pointer: F64? = none
 live frame = Frame { crop: desk.crop, span: @span, now: desk.week.now }
 live inspected_minute = @frame.minute_at(@pointer else 1.0)
 live inspected = desk.week.at(@inspected_minute).bay(desk.crop)
+live inspected_limits = desk.week.board_at(@inspected_minute).bay(desk.crop).limits
 
 pub view Charts() {
   <section class="panel charts">
@@ -86,11 +87,17 @@ pub view Charts() {
 
 view Chart(measure: Measure) {
   live lines = @frame.lines(desk.week, measure)
-  live axis = Axis(measure, @lines)
+  live limit_steps = if measure == :temperature { @frame.limit_steps(desk.week) } else { [] }
+  live axis = Axis(measure, @lines, @limit_steps)
 
   <figure class="chart chart-{measure.name}">
     <figcaption>
       <b>{measure.label}</b>
+      if measure == :temperature {
+        <span class="key limit">
+          "Alarm limits {@inspected_limits.low} and {@inspected_limits.high} °C"
+        </span>
+      }
       <span class="key belief">
         "Believed {tenths(measure.value(:belief, @inspected))}{measure.unit}"
       </span>
@@ -114,6 +121,10 @@ view Chart(measure: Measure) {
       }
       for value in @axis.ticks() {
         <path class="grid" d="M{@frame.start()} {value}h{@span.minutes}"/>
+      }
+      if measure == :temperature {
+        <path class="line limit low" d={@frame.limit_path(@limit_steps, limits => limits.low)}/>
+        <path class="line limit high" d={@frame.limit_path(@limit_steps, limits => limits.high)}/>
       }
       for i, line in @lines key i {
         <path class="line {line_class(line.source)}" d={line.path()}/>

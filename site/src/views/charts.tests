@@ -1,5 +1,5 @@
 import test_tabs { BrowserTab, css, open_tab }
-import ../helpers { slide_to, start_override, text_of }
+import ../helpers { enter_limits, slide_to, start_override, text_of }
 import ../week { Week }
 
 with test_tabs
@@ -28,8 +28,9 @@ test "when the sensors mislead, each chart draws the belief and the truth apart"
   ] {
     expect path_of(tab, ".chart-{name} .line.belief").ends_with("L840 {believed}0")
     expect path_of(tab, ".chart-{name} .line.truth").ends_with("L840 {actual.to_fixed(2)}")
+    limits = if name == "temperature" { "Alarm limits 8 and 25 °C | " } else { "" }
     expect text_of(tab, ".chart-{name} .key")
-      == "Believed {believed}{unit} | True {actual.to_fixed(1)}{unit}"
+      == "{limits}Believed {believed}{unit} | True {actual.to_fixed(1)}{unit}"
   }
 }
 
@@ -44,8 +45,27 @@ test "the axes' labels match the scale that's drawn" {
   tab = open_tab("/")
   tab.click("6 hours")
   expect text_of(tab, ".times span") == "05:00 | 06:00 | 07:00 | 08:00 | 09:00 | 10:00"
-  expect text_of(tab, ".chart-temperature .values span") == "15 °C | 20 °C | 25 °C | 30 °C"
-  expect tab.attribute(css(".chart-temperature .plot"), "viewBox") == "300 -30 360 15"
+
+  // The axis reaches down to take in the low limit, of 14 °C.
+  expect text_of(tab, ".chart-temperature .values span") == "10 °C | 15 °C | 20 °C | 25 °C | 30 °C"
+  expect tab.attribute(css(".chart-temperature .plot"), "viewBox") == "300 -30 360 20"
+}
+
+test "the temperature chart shows each minute's limits, even ones that lasted a minute" {
+  tab = open_tab("/")
+  tab.resize(1400, 1000)
+  tab.click("Week")
+  tab.click("+1 min")
+  enter_limits(tab, "0", "45")
+  tab.click("+1 min")
+  enter_limits(tab, "20", "25")
+  tab.click("+1 h")
+  expect path_of(tab, ".limit.low") == "M0 14H661V0H662V20H723"
+  expect path_of(tab, ".limit.high") == "M0 29H661V45H662V25H723"
+  expect tab.attribute(css(".chart-temperature .plot"), "viewBox") == "0 -50 10080 50"
+  expect text_of(tab, ".key.limit") == "Alarm limits 20 and 25 °C"
+  tab.point_at(css(".chart-temperature .plot"), 150.0, -20.0)
+  expect text_of(tab, ".key.limit") == "Alarm limits 14 and 29 °C"
 }
 
 test "the alert lanes tell the gale from a bad sensor" {
