@@ -1,5 +1,5 @@
 // The week as far as it has been played. Every minute is kept, so the clock can go back to any.
-import ./alarms/alarm { Request, Trouble }
+import ./alarms/alarm { Alarm, Request, Trouble }
 import ./alarms/board { Board }
 import ./clock { Minute }
 import ./control/controller { Memory }
@@ -117,6 +117,26 @@ pub fn Week.play_on(edit self, until: Minute, heard: [Ring]) -> Ring? {
     if unheard is not none or @now >= until { return unheard }
     @go_to(@now + 1)
   }
+}
+
+// An alarm, and the minute that it cleared, or else the clock's.
+pub data Spell { alarm: Alarm, until: Minute }
+
+// This hops back from each clearing to the one before, so it needn't look at every minute.
+pub fn Week.spells_so_far(self) -> List<Spell> {
+  var spells = @board_at(@now).alarms().map(standing => Spell { alarm: standing, until: @now })
+  for crop in Crop.all {
+    for trouble in Trouble.all {
+      var until = @board_at(@now).bay(crop).monitor(trouble).last_cleared
+      while until > 0 {
+        monitor = @board_at(until - 1).bay(crop).monitor(trouble)
+        spells.push(Spell { alarm: monitor.alarm else panic("an alarm cleared that never stood"), until })
+        until = monitor.last_cleared
+      }
+    }
+  }
+
+  spells.sorted_by(spell => spell.alarm.raised)
 }
 
 pub fn Week.entries_so_far(self) -> List<Entry> { @entries.filter(entry => entry.minute <= @now) }

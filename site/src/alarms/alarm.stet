@@ -68,12 +68,14 @@ pub data Alarm {
 }
 
 pub fn Alarm.is_ringing(self) -> Bool { @quiet is none }
+pub fn Alarm.title(self) -> Text { "{@crop.label}: {@trouble.label.lower_ascii()}" }
 
 // What's known of one trouble in one bay. The counts are of minutes in a row, up to this one.
 pub data Monitor {
   alarm: Alarm? = none,
   minutes_beyond: Int = 0,
   minutes_within: Int = 0,
+  // This is 0 until an alarm has cleared.
   last_cleared: Minute = 0,
 }
 

@@ -14,7 +14,7 @@ pub view AlarmBanner() {
       <Icon name={icons.bell_ring}/>
       <p>
         <b>"{@ringing.size.with_noun("alarm is", "alarms are")} ringing. "</b>
-        "{@ringing.map(title).join(". ")}."
+        "{@ringing.map(one => one.title()).join(". ")}."
       </p>
       <button class="small" aria-label="Show alarms" on.click={Window.scroll_to("desk")}>
         "Show"
@@ -31,7 +31,7 @@ pub view AlarmBoard() {
     </header>
     if not @standing.is_empty() {
       <ol>
-        for one in @standing key title(one) { <AlarmRow shown={one}/> }
+        for one in @standing key one.title() { <AlarmRow shown={one}/> }
       </ol>
     }
   </section>
@@ -41,7 +41,7 @@ view AlarmRow(shown: Alarm) {
   <li class="alarm" class.ringing={shown.is_ringing()} tabindex="-1">
     <Bell is_ringing={shown.is_ringing()}/>
     <p class="about">
-      <b>{title(shown)}</b>
+      <b>{shown.title()}</b>
       <span>"Raised {clock.stamp(shown.raised)}"</span>
       if shown.trouble != :guessing { <span>"Worst {shown.worst} °C"</span> }
       <span class="state">
@@ -50,7 +50,7 @@ view AlarmRow(shown: Alarm) {
     </p>
     if shown.is_ringing() {
       <button
-        aria-label="Acknowledge {title(shown)}"
+        aria-label="Acknowledge {shown.title()}"
         disabled={desk.week.is_over()}
         on.click={desk.acknowledge(shown)}
       >
@@ -63,8 +63,6 @@ view AlarmRow(shown: Alarm) {
 pub view Bell(is_ringing: Bool) {
   <Icon name={if is_ringing { icons.bell_ring } else { icons.bell_off }}/>
 }
-
-fn title(shown: Alarm) -> Text { "{shown.crop.label}: {shown.trouble.label.lower_ascii()}" }
 
 fn end_text(quiet: Quiet) -> Text {
   if Minute.of(quiet.until()) is some(end) { return clock.stamp(end) }

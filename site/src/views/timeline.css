@@ -12,6 +12,8 @@
   background: color-mix(in oklab, var(--ring) 18%, transparent);
 }
 
+.mark { position: absolute; top: 0; min-width: 3px; height: 6px; background: var(--destructive); }
+
 ol {
   position: relative;
   display: grid;

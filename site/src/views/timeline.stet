@@ -14,11 +14,13 @@ table forecast_icon(day: Day) -> icons.Drawing {
   :sunday    => icons.cloud_fog
 }
 
+fn percent_of_week(minutes: Int) -> F64 { 100.0 * F64(minutes) / F64(clock.last_minute) }
+
 pub view Timeline() {
   live now = desk.week.now
 
   <div class="timeline">
-    <div class="gone" style.width="{100.0 * F64(@now) / F64(clock.last_minute)}%"></div>
+    <div class="gone" style.width="{percent_of_week(@now)}%"></div>
     <ol>
       for day in Day.all {
         <li class.today={day == clock.day_of(@now)}>
@@ -26,6 +28,18 @@ pub view Timeline() {
         </li>
       }
     </ol>
+    // A mark is placed by its end, so one that's widened to be seen doesn't pass the clock.
+    for i, spell in desk.week.spells_so_far() key i {
+      <div
+        class="mark"
+        style.right="{percent_of_week(clock.last_minute - spell.until)}%"
+        style.width="{percent_of_week(spell.until - spell.alarm.raised)}%"
+      >
+        <span class="sr-only">
+          "{spell.alarm.title()}, {clock.stamp(spell.alarm.raised)} to {clock.stamp(spell.until)}"
+        </span>
+      </div>
+    }
     <input
       type="range"
       aria-label="Time in the week"
