@@ -54,8 +54,27 @@ pub fn alarm_entries(before: Board, now: Board, house: Greenhouse) -> List<Entry
 
   minute = house.minute
   var found = List<Entry>()
-  for crop in Crop.all {
-    for trouble in Trouble.all {
+  for bays_done, crop in Crop.all {
+    invariant every other: Crop {
+      every which: Trouble {
+        if Int(other) < bays_done and now.alarm(other, which)?.rang == minute {
+          has_alert(found, other, minute)
+        }
+      }
+    }
+
+    spec written = found
+    for done, trouble in Trouble.all {
+      invariant every other: Crop {
+        if has_alert(written, other, minute) { has_alert(found, other, minute) }
+      }
+
+      invariant every which: Trouble {
+        if Int(which) < done and now.alarm(crop, which)?.rang == minute {
+          has_alert(found, crop, minute)
+        }
+      }
+
       earlier = before.alarm(crop, trouble)
       if now.alarm(crop, trouble) is some(standing) {
         if standing.rang == minute {

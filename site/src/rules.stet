@@ -1,5 +1,6 @@
 // The rules that span several minutes, proved of any Week that the page could hold. Nothing here
 // runs. The rules of a single minute are claims on Decision, Bay and Greenhouse.
+import ./alarm_rules
 import ./clock { Minute }
 import ./control/controller { Memory }
 import ./control/crops { Crop }
@@ -163,7 +164,12 @@ pub proof fn no_guess_is_silent(week: Week, crop: Crop, minute: Minute) {
   if minute > 0 and bay_at(week, crop, minute - 1).has_guess_alert() {
     no_guess_is_silent(week, crop, minute - 1)
   } else if bay_at(week, crop, minute).has_guess_alert() {
-    prove journal.has_alert(week.entries_so_far(), crop, minute)
+    alarm_rules.guessing_alarm_is_the_alert(week, crop, minute)
+    if minute > 0 {
+      alarm_rules.guessing_alarm_is_the_alert(week, crop, minute - 1)
+    }
+
+    alarm_rules.ringing_starts_when_due(week, crop, :guessing, minute)
   }
 }
 
@@ -406,10 +412,11 @@ proof fn last_word_is_the_last_change(actions: [Event], place: Int, device: Devi
   )
 }
 
-// The two filters are those of events_at and changes_for.
+// The filters are those of events_at and changes_for.
 spec fn own_changes(events: [Event], truth: Truth) -> [Change] {
   events
     .filter(event => event.minute == truth.minute)
+    .filter(event => event.change is not :alarms(_))
     .filter(event => event.minute == truth.minute and event.crop == truth.crop)
     .map(event => event.change)
 }
@@ -455,6 +462,7 @@ proof fn no_change_arrives(actions: [Event], truth: Truth, device: Device) {
 }
 
 proof fn change_arrives(week: Week, truth: Truth, change: Change) {
+  require change is not :alarms(_)
   claim changes_for(truth, events_at(truth.minute, week.actions)).has(change)
     == happens(week, truth.crop, truth.minute, change)
 }

@@ -1,6 +1,6 @@
 // The week as far as it has been played. Every minute is kept, so the clock can go back to any.
 import ./alarms/alarm { Alarm, Request, Trouble }
-import ./alarms/board { Board }
+import ./alarms/board { BayAlarms, Board }
 import ./clock { Minute }
 import ./control/controller { Memory }
 import ./control/crops { Crop }
@@ -22,8 +22,9 @@ pub type Week {
   claim every minute in 0..@minutes.size { @minutes[minute].minute == minute }
   // No minute is left over from a course that the week no longer takes.
   claim is_played_from(@minutes, @actions)
-  // Each alert for guessing is in the journal, at the minute that it was raised.
-  claim notes_each_guess(@entries, @minutes)
+  claim is_watched(@boards, @minutes, @actions)
+  // Each start of an alarm's ringing has an alert in the journal.
+  claim notes_each_ring(@entries, @boards)
 
 pub fn Week.new(now: Minute, actions: [Event]) -> Week {
   claim result.now == now and identical(result.actions[..], actions)
@@ -35,6 +36,9 @@ pub fn Week.new(now: Minute, actions: [Event]) -> Week {
 
 pub fn Week.go_to(edit self, minute: Minute) {
   claim @now == minute and identical(@actions, old @actions)
+  claim every earlier in 0..=min(minute, old @now) {
+    identical(@board_at(earlier), (old self).board_at(earlier))
+  }
 
   play(edit @minutes, edit @boards, edit @entries, minute, @actions)
   @now = minute
@@ -53,18 +57,19 @@ pub fn Week.act(edit self, crop: Crop, change: Change) {
 
   // The past stays as it was.
   claim every minute in 0..@now { identical(@at(minute), (old self).at(minute)) }
+  claim every minute in 0..@now { identical(@board_at(minute), (old self).board_at(minute)) }
 
   now = @now
   if change is not :alarms(_) { @actions.retain(action => action.minute <= now) }
   @actions.push(Event { minute: now, crop, change })
-  prove every minute in 0..now {
-    identical(events_at(minute, @actions), events_at(minute, old @actions))
-  } by {
+  prove every minute in 0..now { agree_at(minute, @actions, old @actions) } by {
     acting_keeps_earlier_events(old @actions, Event { minute: now, crop, change }, minute)
   }
 
   @minutes.truncate(now)
   @boards.truncate(now)
+  proof past_is_still_played(old @minutes, now, old @actions, @actions)
+  proof past_is_still_watched(old @boards, old @minutes, now, old @actions, @actions)
   @entries.retain(entry => entry.minute < now)
   play(edit @minutes, edit @boards, edit @entries, now, @actions)
 }
@@ -95,8 +100,16 @@ pub fn Week.go_to_next_alert(edit self) {
 // One start of an alarm's ringing.
 pub data Ring { minute: Minute, crop: Crop, trouble: Trouble }
 
+pub spec fn Week.has_ring(self, ring: Ring) -> Bool {
+  ring.minute <= @now and @board_at(ring.minute).alarm(ring.crop, ring.trouble)?.rang == ring.minute
+}
+
 // Those of this minute, from west to east. One that was acknowledged in it still started.
 pub fn Week.rings_now(self) -> List<Ring> {
+  claim every ring: Ring {
+    result.has(ring) == (ring.minute == @now and @has_ring(ring))
+  }
+
   var rings = List<Ring>()
   for crop in Crop.all {
     for trouble in Trouble.all {
@@ -112,6 +125,20 @@ pub fn Week.rings_now(self) -> List<Ring> {
 // Moves the clock on, but not past a ring that the grower hasn't heard. Returns the ring that it
 // stopped at, which may be one that a change has just started in this very minute.
 pub fn Week.play_on(edit self, until: Minute, heard: [Ring]) -> Ring? {
+  claim identical(@actions, old @actions)
+  claim every ring: Ring {
+    if old @now <= ring.minute < @now and @has_ring(ring) { heard.has(ring) }
+  }
+
+  // It says so whenever it ends at an unheard ring, and stops early for nothing else.
+  claim if result is some(ring) {
+    ring.minute == @now and @has_ring(ring) and not heard.has(ring)
+  } else {
+    @now == max(until, old @now) and every ring: Ring {
+      if ring.minute == @now and @has_ring(ring) { heard.has(ring) }
+    }
+  }
+
   loop {
     unheard = @rings_now().first_where(ring => not heard.has(ring))
     if unheard is not none or @now >= until { return unheard }
@@ -130,7 +157,11 @@ pub fn Week.spells_so_far(self) -> List<Spell> {
       var until = @board_at(@now).bay(crop).monitor(trouble).last_cleared
       while until > 0 {
         monitor = @board_at(until - 1).bay(crop).monitor(trouble)
-        spells.push(Spell { alarm: monitor.alarm else panic("an alarm cleared that never stood"), until })
+        spells.push(Spell {
+          alarm: monitor.alarm else panic("an alarm cleared that never stood"),
+          until,
+        })
+
         until = monitor.last_cleared
       }
     }
@@ -166,11 +197,12 @@ fn play(
 ) {
   proved require every minute in 0..minutes.size { minutes[minute].minute == minute }
   proved require is_played_from(minutes, actions)
-  proved require notes_each_guess(entries, minutes)
-  proved require boards.size == minutes.size
-  claim until < minutes.size and boards.size == minutes.size
+  proved require notes_each_ring(entries, boards)
+  proved require is_watched(boards, minutes, actions)
+  claim until < minutes.size
+  claim is_watched(boards, minutes, actions)
   claim is_played_from(minutes, actions)
-  claim notes_each_guess(entries, minutes)
+  claim notes_each_ring(entries, boards)
   claim every minute in 0..minutes.size { minutes[minute].minute == minute }
 
   while minutes.size <= until {
@@ -186,25 +218,43 @@ fn play(
 }
 
 fn next_board(before: Board, house: Greenhouse, actions: [Event]) -> Board {
+  claim every crop: Crop {
+    requests_at(house.minute, crop, actions) returns _
+      and result.bay(crop).follows(
+        before.bay(crop),
+        house.minute,
+        house.bay(crop).decision,
+        requests_at(house.minute, crop, actions),
+      )
+  }
+
+  current = actions.filter(event => event.minute == house.minute)
   Board {
     bays: Crop.all.map(
       crop => before.bay(crop)
-        .next(house.minute, house.bay(crop).decision, requests_at(house.minute, crop, actions))
+        .next(house.minute, house.bay(crop).decision, requests_for(crop, current))
     ),
   }
 }
 
 pub fn requests_at(minute: Int, crop: Crop, actions: [Event]) -> List<Request> {
+  requests_for(crop, actions.filter(event => event.minute == minute))
+}
+
+fn requests_for(crop: Crop, actions: [Event]) -> List<Request> {
   actions.filter_map(action => match action.change {
-    :alarms(request) if action.minute == minute and action.crop == crop => some(request)
+    :alarms(request) if action.crop == crop => some(request)
     else => none
   })
 }
 
 // What happens to the greenhouse itself. A minute's mishaps come before the grower's actions.
 pub fn events_at(minute: Int, actions: [Event]) -> List<Event> {
-  mishaps().filter(event => event.minute == minute)
-    + actions.filter(event => event.minute == minute and event.change is not :alarms(_))
+  physical_at(minute, mishaps()) + physical_at(minute, actions)
+}
+
+fn physical_at(minute: Int, events: [Event]) -> List<Event> {
+  events.filter(event => event.minute == minute).filter(event => event.change is not :alarms(_))
 }
 
 // Whether each minute is what its events make of the one before. The physics isn't proved free of
@@ -230,13 +280,75 @@ spec fn is_next(before: Greenhouse, after: Greenhouse, events: [Event]) -> Bool 
     and identical(after, before.next(events))
 }
 
-spec fn notes_each_guess(entries: [Entry], minutes: [Frozen<Greenhouse>]) -> Bool {
-  every minute in 0..minutes.size {
+// Whether each minute's alarms are what its decisions and requests make of those of the one before.
+spec fn is_watched(
+  boards: [Frozen<Board>],
+  minutes: [Frozen<Greenhouse>],
+  actions: [Event],
+) -> Bool {
+  boards.size == minutes.size and every minute in 0..minutes.size {
     every crop: Crop {
-      if minutes[minute].bay(crop).has_guess_alert()
-          and (minute == 0 or not minutes[minute - 1].bay(crop).has_guess_alert()) {
-        journal.has_alert(entries, crop, minute)
+      requests_at(minute, crop, actions) returns _
+        and boards[minute].bay(crop).follows(
+          if minute == 0 { BayAlarms(crop) } else { boards[minute - 1].bay(crop) },
+          minutes[minute].minute,
+          minutes[minute].bay(crop).decision,
+          requests_at(minute, crop, actions),
+        )
+    }
+  }
+}
+
+spec fn notes_each_ring(entries: [Entry], boards: [Frozen<Board>]) -> Bool {
+  every minute in 0..boards.size {
+    every crop: Crop {
+      every trouble: Trouble {
+        if boards[minute].alarm(crop, trouble)?.rang == minute {
+          journal.has_alert(entries, crop, minute)
+        }
       }
+    }
+  }
+}
+
+spec fn agree_at(minute: Int, one: [Event], other: [Event]) -> Bool {
+  identical(
+    one.filter(event => event.minute == minute),
+    other.filter(event => event.minute == minute),
+  )
+}
+
+proof fn past_is_still_played(
+  minutes: [Frozen<Greenhouse>],
+  now: Minute,
+  before: [Event],
+  after: [Event],
+) {
+  require now < minutes.size and is_played_from(minutes, before)
+  require every minute in 0..now { agree_at(minute, after, before) }
+  claim is_played_from(minutes[..now], after)
+
+  prove every minute in 0..now {
+    events_at(minute, after) returns _
+      and identical(events_at(minute, after), events_at(minute, before))
+  }
+}
+
+proof fn past_is_still_watched(
+  boards: [Frozen<Board>],
+  minutes: [Frozen<Greenhouse>],
+  now: Minute,
+  before: [Event],
+  after: [Event],
+) {
+  require now < minutes.size and is_watched(boards, minutes, before)
+  require every minute in 0..now { agree_at(minute, after, before) }
+  claim is_watched(boards[..now], minutes[..now], after)
+
+  prove every minute in 0..now {
+    every crop: Crop {
+      requests_at(minute, crop, after) returns _
+        and identical(requests_at(minute, crop, after), requests_at(minute, crop, before))
     }
   }
 }
@@ -250,6 +362,10 @@ proof fn acting_keeps_earlier_events(actions: [Event], added: Event, minute: Int
     (kept + [added]).filter(event => event.minute == minute),
     actions.filter(event => event.minute == minute),
   )
+  claim identical(
+    (actions + [added]).filter(event => event.minute == minute),
+    actions.filter(event => event.minute == minute),
+  )
 }
 
 // The same actions always give the same week, however its clock was moved. Saving and going back
@@ -258,8 +374,35 @@ pub proof fn same_actions_give_the_same_week(one: Week, other: Week, minute: Min
   require identical(one.actions, other.actions)
   require minute <= one.now and minute <= other.now
   claim identical(one.at(minute), other.at(minute))
+  claim every crop: Crop {
+    identical(one.board_at(minute).bay(crop), other.board_at(minute).bay(crop))
+  }
 
   if minute > 0 { same_actions_give_the_same_week(one, other, minute - 1) }
+}
+
+// Two weeks that differ only in their limits and acknowledgments have the same greenhouse, and so
+// the same devices, climate and scores.
+pub proof fn alarms_change_no_device(one: Week, other: Week, minute: Minute) {
+  require identical(without_alarms(one.actions), without_alarms(other.actions))
+  require minute <= one.now and minute <= other.now
+  claim identical(one.at(minute), other.at(minute))
+
+  alarms_are_no_events(one.actions, minute)
+  alarms_are_no_events(other.actions, minute)
+  if minute > 0 { alarms_change_no_device(one, other, minute - 1) }
+}
+
+spec fn without_alarms(actions: [Event]) -> [Event] {
+  actions.filter(action => action.change is not :alarms(_))
+}
+
+proof fn alarms_are_no_events(actions: [Event], minute: Int) {
+  claim identical(
+    events_at(minute, actions)[..],
+    physical_at(minute, mishaps())
+      + without_alarms(actions).filter(event => event.minute == minute),
+  )
 }
 
 // Each bay starts afresh, and then carries on from itself. The proofs in rules.stet build on these.
@@ -274,4 +417,18 @@ pub proof fn bay_carries_on(week: Week, crop: Crop, minute: Minute) {
   require 0 < minute <= week.now
 
   claim comes_from(week.at(minute).bay(crop), before.setup, before.decision.memory(), events)
+}
+
+pub proof fn alarms_carry_on(week: Week, crop: Crop, minute: Minute) {
+  require minute <= week.now
+
+  claim requests_at(minute, crop, week.actions) returns _
+  claim week.board_at(minute)
+    .bay(crop)
+    .follows(
+      if minute == 0 { BayAlarms(crop) } else { week.board_at(minute - 1).bay(crop) },
+      minute,
+      week.at(minute).bay(crop).decision,
+      requests_at(minute, crop, week.actions),
+    )
 }

@@ -12,6 +12,8 @@ pub data BayAlarms {
   guessing: Monitor = Monitor {},
 }
 
+pub fn BayAlarms.new(crop: Crop) -> BayAlarms { BayAlarms { limits: first_limits(crop) } }
+
 pub fn BayAlarms.monitor(self, trouble: Trouble) -> Monitor {
   match trouble {
     :cold => @cold
@@ -35,13 +37,22 @@ pub fn BayAlarms.next(self, minute: Minute, decision: Decision, requests: [Reque
   }
 }
 
+pub spec fn BayAlarms.follows(
+  self,
+  before: BayAlarms,
+  minute: Minute,
+  decision: Decision,
+  requests: [Request],
+) -> Bool {
+  before.next(minute, decision, requests) returns _
+    and identical(self, before.next(minute, decision, requests))
+}
+
 // The bays run from west to east.
 pub data Board { bays: List<BayAlarms> } where bays.size == 4
 
 // The board before the week's first minute.
-pub fn Board.new() -> Board {
-  Board { bays: Crop.all.map(crop => BayAlarms { limits: first_limits(crop) }) }
-}
+pub fn Board.new() -> Board { Board { bays: Crop.all.map(crop => BayAlarms(crop)) } }
 
 pub fn Board.bay(self, crop: Crop) -> read BayAlarms { @bays[Int(crop)] }
 
@@ -51,5 +62,7 @@ pub fn Board.alarm(self, crop: Crop, trouble: Trouble) -> Alarm? {
 
 // The standing alarms. Ties keep their order, from west to east and then cold, hot and guessing.
 pub fn Board.alarms(self) -> List<Alarm> {
-  Crop.all.flat_map(crop => Trouble.all.filter_map(trouble => @alarm(crop, trouble))).sorted_by(standing => (not standing.is_ringing(), standing.raised))
+  Crop.all
+    .flat_map(crop => Trouble.all.filter_map(trouble => @alarm(crop, trouble)))
+    .sorted_by(standing => (not standing.is_ringing(), standing.raised))
 }
