@@ -91,7 +91,6 @@ pub proof fn fifteen_bad_minutes_raise_an_alarm(
   monitor_carries_on(week, crop, trouble, minute)
   counts_are_true(week, crop, trouble, minute, 15)
   counts_are_true(week, crop, trouble, minute, 30)
-  if minute > 0 { counts_are_true(week, crop, trouble, minute - 1, 1) }
 }
 
 pub proof fn guessing_alarm_is_the_alert(week: Week, crop: Crop, minute: Minute) {
@@ -156,7 +155,6 @@ pub proof fn acknowledging_quiets_an_alarm(
     })
   }
 
-  monitor_carries_on(week, crop, trouble, minute)
   quiet_is_true(week, crop, trouble, minute)
   requests_arrive(week.actions, crop, minute)
 }
@@ -266,7 +264,6 @@ proof fn quiet_has_its_action(week: Week, crop: Crop, trouble: Trouble, minute: 
   }
 
   monitor_carries_on(week, crop, trouble, minute)
-  requests_arrive(week.actions, crop, minute)
   if minute > 0 { quiet_has_its_action(week, crop, trouble, minute - 1) }
 }
 

@@ -164,6 +164,7 @@ pub proof fn no_guess_is_silent(week: Week, crop: Crop, minute: Minute) {
   if minute > 0 and bay_at(week, crop, minute - 1).has_guess_alert() {
     no_guess_is_silent(week, crop, minute - 1)
   } else if bay_at(week, crop, minute).has_guess_alert() {
+    // A new alert is a new alarm, which starts ringing.
     alarm_rules.guessing_alarm_is_the_alert(week, crop, minute)
     if minute > 0 {
       alarm_rules.guessing_alarm_is_the_alert(week, crop, minute - 1)
