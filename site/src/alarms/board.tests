@@ -1,9 +1,36 @@
-// A plain model of the alarms, which looks back over the week in place of keeping counts.
 import ../control/voting { Sensor }
+import ../experiments
 import ../helpers { acknowledge, set_limits }
 import ../journal { Kind }
 import ../units { Tenths }
 import ../week { Week }
+
+test "alarms that were raised together are listed west to east, and then cold, hot, guessing" {
+  var week = Week(0, [])
+  for crop in [Crop.lettuce, :tomatoes] {
+    for sensor in Sensor.all { week.act(crop, :freeze(sensor)) }
+  }
+
+  week.go_to(46)
+  set_limits(edit week, :lettuce, 40, 45)
+  set_limits(edit week, :tomatoes, 0, 5)
+  week.go_to(60)
+  standing = week.board_at(60).alarms()
+  expect standing.all(one => one.raised == 60)
+  expect standing.map(one => one.title())
+    == ["Tomatoes: too hot", "Tomatoes: guessing", "Lettuce: too cold", "Lettuce: guessing"]
+}
+
+test "a bay can have all three alarms, and acknowledging quiets just one" {
+  var week = Week(clock.at(:monday, 20), experiments.all[0].actions())
+  set_limits(edit week, :cucumbers, 16, 21)
+  week.go_to(week.now + 14)
+  acknowledge(edit week, :cucumbers, :cold)
+  expect week.board_at(week.now).alarms().map(one => (one.trouble, one.is_ringing()))
+    == [(:guessing, true), (:hot, true), (:cold, false)]
+}
+
+// The rest of this file is a plain model, which looks back over the week and keeps no counts.
 
 fn temperature_for(week: Week, crop: Crop, trouble: Trouble, minute: Int) -> Tenths {
   bay = week.at(minute).bay(crop)
