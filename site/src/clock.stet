@@ -35,6 +35,14 @@ pub fn time_text(minute: Minute) -> Text {
 // A time outside the week can't be stamped, since it would read as one inside it.
 pub fn stamp(minute: Minute) -> Text { "{day_of(minute).short} {time_text(minute)}" }
 
+// When something ends, which may be just after the week does.
+pub fn end_stamp(minute: Int) -> Text {
+  require 0 <= minute <= last_minute + day
+
+  if Minute.of(minute) is some(end) { return stamp(end) }
+  "{time_text(minute % day)} next Monday"
+}
+
 pub fn duration_text(minutes: Int) -> Text {
   if minutes < hour { return "{minutes} min" }
   if minutes % hour == 0 { "{minutes / hour} h" } else { "{minutes / hour} h {minutes % hour} min" }
@@ -42,4 +50,5 @@ pub fn duration_text(minutes: Int) -> Text {
 
 expect stamp(0) == "Mon 00:00" and stamp(last_minute) == "Sun 23:59"
 expect at(:tuesday, 9, 5) == 1985 and stamp(1985) == "Tue 09:05"
+expect end_stamp(last_minute) == "Sun 23:59" and end_stamp(last_minute + 1) == "00:00 next Monday"
 expect [59, 60, 135].map(duration_text) == ["59 min", "1 h", "2 h 15 min"]

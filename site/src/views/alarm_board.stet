@@ -1,7 +1,7 @@
 // The standing alarms of every bay, and the banner that stays in sight while any of them rings.
 import icons { Icon }
-import ../alarms/alarm { Alarm, Quiet }
-import ../clock { Minute }
+import ../alarms/alarm { Alarm }
+import ../clock
 import ../desk
 
 live standing = desk.board.alarms()
@@ -45,7 +45,11 @@ view AlarmRow(shown: Alarm) {
       <span>"Raised {clock.stamp(shown.raised)}"</span>
       if shown.trouble != :guessing { <span>"Worst {shown.worst} °C"</span> }
       <span class="state">
-        if shown.quiet is some(quiet) { "Quiet until {end_text(quiet)}" } else { "Ringing" }
+        if shown.quiet is some(quiet) {
+          "Quiet until {clock.end_stamp(quiet.until())}"
+        } else {
+          "Ringing"
+        }
       </span>
     </p>
     if shown.is_ringing() {
@@ -62,9 +66,4 @@ view AlarmRow(shown: Alarm) {
 
 pub view Bell(is_ringing: Bool) {
   <Icon name={if is_ringing { icons.bell_ring } else { icons.bell_off }}/>
-}
-
-fn end_text(quiet: Quiet) -> Text {
-  if Minute.of(quiet.until()) is some(end) { return clock.stamp(end) }
-  "{clock.time_text(quiet.until() % clock.day)} next Monday"
 }
