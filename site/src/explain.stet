@@ -3,6 +3,7 @@ import ./clock
 import ./control/controller { Decision }
 import ./control/dew
 import ./control/equipment { Device }
+import ./control/least_run { least_minutes }
 import ./control/outdoors { high_wind }
 import ./control/plan { Reason, Situation }
 import ./control/stillness { Stillness, stuck_minutes }
@@ -46,7 +47,14 @@ fn jammed_vent(bay: Bay) -> Text {
     :drying => "the air is damp, and leaves are {margin_text(situation.dew)}"
     :overridden(until) => "of your override, which ends at {clock.stamp(until)}"
     :wind_lock => "the wind is {situation.outdoors.wind} km/h, and {high_wind} or more latches even a jammed vent"
-    :cold | :strong_sun | :night_screen | :dry_air | :near_dew | :split_vote | :stuck_sensors
+    :cold
+      | :strong_sun
+      | :night_screen
+      | :dry_air
+      | :near_dew
+      | :split_vote
+      | :stuck_sensors
+      | :finishing(_)
       | :dew_lock => panic("a vent has another device's reason")
   }
 
@@ -72,6 +80,7 @@ fn because(situation: Situation, device: Device, reason: Reason) -> Text {
     :near_dew => "Leaves are {leaves}, which is too close to add water."
     :split_vote => "The sensors don't agree, and it won't add water on a guess."
     :stuck_sensors => "Sensors that it goes by seem stuck, and it won't add water on a guess."
+    :finishing(until) => "It's finishing its least run, which ends at {clock.end_stamp(until)}. Runs under {clock.duration_text(least_minutes)} wear out the pump."
     :overridden(until) => "You set this until {clock.stamp(until)}."
     :wind_lock =>
       "The wind is {outdoors.wind} km/h. At {high_wind} or more, every vent is latched shut."

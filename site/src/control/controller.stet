@@ -4,6 +4,7 @@ import ./crops { Crop }
 import ./dew
 import ./equipment { Device, PerDevice }
 import ./guess_alert { GuessAlert }
+import ./least_run { LeastRun }
 import ./outdoors { Outdoors }
 import ./overrides { Overrides, in_force }
 import ./plan { Choice, Plan, Situation }
@@ -26,6 +27,7 @@ pub data Memory {
   risk: dew.Risk = :dry,
   leaf: dew.Thousandths? = none,
   wanted: Plan = equipment.for_all(Choice {}),
+  least_run: LeastRun = LeastRun {},
   shade: Percent = 0,
   guess_alert: GuessAlert = :clear,
 }
@@ -37,6 +39,7 @@ pub type Decision {
   pub readonly stillness: Stillness,
   pub readonly situation: Situation,
   pub readonly wanted: Plan,
+  pub readonly least_run: LeastRun,
   pub readonly orders: Plan,
   pub readonly guess_alert: GuessAlert,
 }
@@ -69,6 +72,7 @@ pub type Decision {
 
 pub fn decide(inputs: Inputs, memory: Memory) -> Decision {
   spec watch = result.situation.dew
+  spec planned = plan.make(result.situation, memory.wanted)
 
   claim result.inputs == inputs
 
@@ -78,7 +82,12 @@ pub fn decide(inputs: Inputs, memory: Memory) -> Decision {
   claim result.stillness == memory.stillness.next(inputs.readings, result.vote)
   claim watch
     == dew.watch(memory.risk, memory.leaf, result.situation.air, inputs.outdoors, memory.shade)
-  claim result.wanted == plan.make(result.situation, memory.wanted)
+  claim result.least_run == memory.least_run.next(inputs.minute, planned.mist, memory.wanted.mist)
+  claim result.wanted == PerDevice {
+    ..planned,
+    mist: result.least_run.mist(inputs.minute, planned.mist, memory.wanted.mist, result.situation),
+  }
+
   claim result.guess_alert == memory.guess_alert.next(result.situation.is_guessing())
   claim (watch.risk == :flagged)
     == (watch.margin() <= 1.0 or (memory.risk == :flagged and watch.margin() < 2.0))
@@ -106,7 +115,10 @@ pub fn decide(inputs: Inputs, memory: Memory) -> Decision {
     outdoors: inputs.outdoors,
   }
 
-  wanted = plan.make(situation, memory.wanted)
+  var wanted = plan.make(situation, memory.wanted)
+  run = memory.least_run.next(inputs.minute, wanted.mist, memory.wanted.mist)
+  wanted.mist = run.mist(inputs.minute, wanted.mist, memory.wanted.mist, situation)
+
   var orders = PerDevice {
     heat: inputs.override_or(:heat, wanted.heat),
     vents: inputs.override_or(:vents, wanted.vents),
@@ -117,7 +129,16 @@ pub fn decide(inputs: Inputs, memory: Memory) -> Decision {
   if inputs.outdoors.is_high_wind() { orders.vents = Choice { level: 0, reason: :wind_lock } }
   if situation.dew.risk == :flagged { orders.mist = Choice { level: 0, reason: :dew_lock } }
   alert = memory.guess_alert.next(situation.is_guessing())
-  Decision { inputs, vote, stillness, situation, wanted, orders, guess_alert: alert }
+  Decision {
+    inputs,
+    vote,
+    stillness,
+    situation,
+    wanted,
+    least_run: run,
+    orders,
+    guess_alert: alert,
+  }
 }
 
 // Whether this is what's decided from its own inputs, with this memory.
@@ -134,7 +155,7 @@ pub fn Decision.memory(self) -> Memory {
   claim result.vote == @vote and result.risk == @situation.dew.risk
   claim result.stillness == @stillness and result.leaf == @situation.dew.unrounded_leaf
   claim result.wanted == @wanted and result.shade == @orders.shade.level
-  claim result.guess_alert == @guess_alert
+  claim result.least_run == @least_run and result.guess_alert == @guess_alert
 
   Memory {
     vote: @vote,
@@ -142,6 +163,7 @@ pub fn Decision.memory(self) -> Memory {
     risk: @situation.dew.risk,
     leaf: @situation.dew.unrounded_leaf,
     wanted: @wanted,
+    least_run: @least_run,
     shade: @orders.shade.level,
     guess_alert: @guess_alert,
   }

@@ -19,6 +19,7 @@ pub type Reason =
   | near_dew
   | split_vote
   | stuck_sensors
+  | finishing(until: Int)
   | overridden(until: Minute)
   | wind_lock
   | dew_lock

@@ -109,10 +109,31 @@ test "a vent that's stuck shut isn't said to be venting" {
   slide_to(tab, :saturday, 13, 0)
   expect text_of(tab, ".device-vents .level") == "Shut"
   expect text_of(tab, ".device-vents .why")
-    == "The motor is jammed, and the vent is stuck shut. It's ordered to 100% because the air is hot, at 37.8 °C."
+    == "The motor is jammed, and the vent is stuck shut. It's ordered to 100% because the air is hot, at 36.5 °C."
   slide_to(tab, :thursday, 19, 55)
   expect text_of(tab, ".device-vents .why")
     == "The motor is jammed, and the vent is stuck shut. It's ordered to 45% because the air is damp, and leaves are 0.1 °C below the dew point."
+}
+
+test "mist that's finishing its least run says so, after a reload or a drag back too" {
+  set_time_limit(120s)
+  finishing = "20% | It's finishing its least run, which ends at Fri 09:48. Runs under 15 min wear out the pump."
+  mist = ".device-mist .level, .device-mist .why"
+  tab = open_tab("/")
+  slide_to(tab, :thursday, 12, 0)
+  tab.click("Jam vent")
+  for minutes in 42..=47 {
+    slide_to(tab, :friday, 9, minutes)
+    expect text_of(tab, mist) == finishing
+  }
+
+  tab.click("+1 min")
+  expect text_of(tab, ".device-mist .level") == "Off"
+    and not text_of(tab, mist).contains("finishing")
+  slide_to(tab, :friday, 9, 45)
+  expect text_of(tab, mist) == finishing
+  tab.reload()
+  expect text_of(tab, mist) == finishing
 }
 
 test "changing the past says that it dropped a later change" {

@@ -78,7 +78,7 @@ test "limits in the past ask and drop nothing, but are counted and dropped by a 
 
   slide_to(tab, :sunday, 23, 58)
   entries = alarm_entries(tab)
-  expect entries.contains("Fri 13:14 | Tomatoes | Alert | Too hot")
+  expect entries.contains("Fri 13:26 | Tomatoes | Alert | Too hot")
     and tab.count(css(".entry")) < 10
   expect not entries.contains("Lettuce") and not entries.contains("acknowledged")
   tab.reload()
