@@ -182,6 +182,17 @@ test "a week that was saved with no bookmark opens where it was left" {
   expect not tab.is_visible(refusal)
 }
 
+test "a week that was saved before the mist had a least run plays out with one" {
+  tab = open_blank_tab()
+  tab.store(
+    :local,
+    "greenhouse",
+    `{"now":6345,"crop":"tomatoes","actions":[{"minute":5040,"crop":"tomatoes","change":"jam"}]}`,
+  )
+  tab.visit("/")
+  expect time_shown(tab) == "Friday 09:45" and text_of(tab, ".device-mist .level") == "20%"
+}
+
 test "a save that's damaged from outside doesn't empty the week that's open" {
   tab = open_tab("/")
   tab.click("Jam vent")

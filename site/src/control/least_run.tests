@@ -3,8 +3,13 @@ import ../experiments
 import ../explain
 import ../week { Week }
 import ../world/greenhouse { Event }
+import ../units { Tenths }
+import ./controller { Decision, Inputs, Memory }
 import ./crops { Crop }
-import ./overrides { Override }
+import ./equipment { PerDevice }
+import ./outdoors { Outdoors }
+import ./overrides { Override, no_overrides }
+import ./voting { Reading, Readings }
 
 // The level that a bay's mist is running at in one minute, and each change to it until another.
 fn mist(week: Week, crop: Crop, from: Minute, until: Minute) -> Text {
@@ -97,4 +102,134 @@ test "an override has no least run" {
   week.act(:tomatoes, :override(:mist, Override { level: 100, until: morning + 5 }))
   week.go_to(morning + 15)
   expect mist(week, :tomatoes, morning - 1, week.now) == "10:59 0%, 11:00 100%, 11:05 0%"
+}
+
+test "an override can stop the mist during a run, whose 15 minutes go on beneath it" {
+  var week = jammed_shut(friday(9, 42))
+  week.act(:tomatoes, :override(:mist, Override { level: 0, until: friday(9, 45) }))
+  expect explain.choice(week.at(week.now).bay(:tomatoes), :mist)
+    == "You set this until Fri 09:45. The controller would choose 20%."
+  week.go_to(friday(9, 48))
+  expect mist(week, :tomatoes, friday(9, 33), week.now)
+    == "09:33 100%, 09:42 0%, 09:45 20%, 09:48 0%"
+}
+
+test "a least run can end after the week does" {
+  var week = Week(at(:sunday, 23, minutes: 30), [])
+  week.act(:cucumbers, :override(:heat, Override { level: 100, until: week.now + 21 }))
+  week.go_to(clock.last_minute)
+  expect mist(week, :cucumbers, week.now - 9, week.now - 8) == "23:50 0%, 23:51 40%"
+  expect explain.choice(week.at(week.now).bay(:cucumbers), :mist)
+    .starts_with("It's finishing its least run, which ends at 00:06 next Monday.")
+}
+
+// The rest of this file gives the tomatoes' controller made-up readings. Its sensors are `spread`
+// degrees apart.
+table Air      | temperature: Tenths | humidity: Tenths | spread: Tenths {
+  hot          | 27.5                | 55.0             | 0.0
+  warm         | 26.0                | 55.0             | 0.0
+  mild         | 24.0                | 60.0             | 0.0
+  dry          | 24.0                | 45.0             | 0.0
+  nearly_moist | 24.0                | 57.0             | 0.0
+  damp         | 24.0                | 90.0             | 0.0
+  wet          | 24.0                | 99.0             | 0.0
+  split        | 24.0                | 60.0             | 3.0
+  split_damp   | 24.0                | 90.0             | 3.0
+}
+
+type Length = Int where 1 <= it <= 16
+
+fn decisions(spells: [(Air, Int)]) -> List<Decision> {
+  var made = List<Decision>()
+  for (air, length) in spells {
+    readings = Readings {
+      a: Reading { temperature: air.temperature - air.spread, humidity: air.humidity },
+      b: Reading { temperature: air.temperature, humidity: air.humidity },
+      c: Reading { temperature: air.temperature + air.spread, humidity: air.humidity },
+    }
+
+    for _ in 0..length {
+      inputs = Inputs {
+        minute: made.size,
+        crop: :tomatoes,
+        readings,
+        outdoors: Outdoors { sun: 200, cloud: 50 },
+        overrides: no_overrides,
+      }
+
+      made.push(controller.decide(inputs, made.last()?.memory() else Memory {}))
+    }
+  }
+
+  made
+}
+
+// Each level that the mist is ordered to in turn, and for how many minutes.
+fn levels(spells: [(Air, Int)]) -> List<(Int, Int)> {
+  var found = List<(Int, Int)>()
+  for decision in decisions(spells) {
+    level = decision.orders.mist.level
+    if found.last()?.0 == level { found[found.size - 1].1 += 1 } else { found.push((level, 1)) }
+  }
+
+  found
+}
+
+expect [Air.damp, :split_damp, :wet].map(air => decisions([(air, 1)])[0].situation.dew.risk)
+  == [:damp, :damp, :flagged]
+
+test "a run is finished when the air is cool or moist enough, or dew is near" {
+  expect levels([(:hot, 2), (:mild, 20)]) == [(100, 2), (20, 13), (0, 7)]
+  expect levels([(:dry, 2), (:mild, 20)]) == [(65, 2), (20, 13), (0, 7)]
+  expect levels([(:hot, 2), (:damp, 20)]) == [(100, 2), (20, 13), (0, 7)]
+}
+
+test "air that would keep mist on, but not start it, doesn't take a finishing run back" {
+  expect levels([(:hot, 1), (:warm, 1), (:mild, 1), (:warm, 13)]) == [(100, 2), (20, 13), (0, 1)]
+}
+
+test "a run that's taken back as its 15 minutes end gets no more, but the next needs no rest" {
+  expect levels([(:hot, 1), (:mild, 14), (:hot, 1), (:mild, 1), (:hot, 1), (:mild, 15)])
+    == [(100, 1), (20, 14), (100, 1), (0, 1), (100, 1), (20, 14), (0, 1)]
+}
+
+test "a guess or a flag ends a run for good, even a guess while dew is near" {
+  ending = each(Air.split, :split_damp, :wet)
+  expect levels([(:hot, 1), (:mild, 1), (ending, 1), (:mild, 2), (:hot, 1), (:mild, 15)])
+    == [(100, 1), (20, 1), (0, 3), (100, 1), (20, 14), (0, 1)]
+}
+
+test "sensors that come to seem stuck end a run too" {
+  var memory = decisions([(:mild, 58)])[57].memory()
+  memory.wanted.mist = Choice { level: 100, reason: :hot }
+  memory.least_run = LeastRun { until: 72 }
+  inputs = decisions([(:mild, 1)])[0].inputs
+  for minute in 58..=60 {
+    decision = controller.decide(Inputs { ..inputs, minute }, memory)
+    expect decision.orders.mist.level == if minute < 60 { 20 } else { 0 }
+    memory = decision.memory()
+  }
+}
+
+test "the controller agrees with a plain reading of the rules" (spells: List<(Air, Length)>) {
+  var usual: plan.Plan = equipment.for_all(Choice {}), chosen = 0, minutes_on = 0
+  for decision in decisions(spells.map(((air, length)) => (air, Int(length)))) {
+    situation = decision.situation
+
+    // These are the rules as they were, to which mist that's only finishing is off.
+    usual = plan.make(situation, usual)
+    is_safe = not (situation.is_split or situation.has_stuck_pair or situation.dew.risk == :flagged)
+    is_finishing = usual.mist.level == 0 and 0 < minutes_on < 15 and is_safe
+    chosen = if is_finishing { min(20, chosen) } else { usual.mist.level }
+    minutes_on = if chosen > 0 { minutes_on + 1 } else { 0 }
+
+    end = decision.inputs.minute + 16 - minutes_on
+    expected = if is_finishing {
+      Choice { level: chosen, reason: :finishing(end) }
+    } else {
+      usual.mist
+    }
+
+    expect decision.wanted == PerDevice { ..usual, mist: expected }
+  }
 }
