@@ -4,7 +4,8 @@ import ./alarm_rules
 import ./clock { Minute }
 import ./control/controller { Memory }
 import ./control/crops { Crop }
-import ./control/equipment { Device }
+import ./control/equipment { Device, PerDevice }
+import ./control/plan { Choice, Plan }
 import ./control/voting { Readings, Sensor, Vote }
 import ./journal
 import ./week { Week, bay_carries_on, bay_starts_afresh, events_at }
@@ -174,6 +175,103 @@ pub proof fn no_guess_is_silent(week: Week, crop: Crop, minute: Minute) {
   }
 }
 
+// The controller's own choices, which no override or lock has touched.
+spec fn chosen_at(week: Week, crop: Crop, minute: Int) -> Plan {
+  require minute <= week.now
+
+  if minute < 0 { return Memory {}.wanted }
+  bay_at(week, crop, minute).decision.wanted
+}
+
+// For how many minutes in a row the controller has chosen mist, counting this one.
+spec fn minutes_misting(week: Week, crop: Crop, minute: Int) -> Int {
+  require -1 <= minute <= week.now
+  claim result >= 0
+
+  if minute < 0 or chosen_at(week, crop, minute).mist.level == 0 { return 0 }
+  minutes_misting(week, crop, minute - 1) + 1
+}
+
+// Mist that the controller started doesn't stop within 15 minutes, unless there's a guess or a
+// flag, or the grower has overridden it.
+pub proof fn mist_runs_for_a_quarter_of_an_hour(week: Week, crop: Crop, minute: Minute) {
+  spec bay = bay_at(week, crop, minute)
+
+  require minute <= week.now and 0 < minutes_misting(week, crop, minute - 1) < 15
+
+  claim if not (guesses_at(week, crop, minute) or bay.is_flagged()) {
+    chosen_at(week, crop, minute).mist.level > 0
+      and if bay.override_of(:mist) is none { bay.running.mist > 0 }
+  }
+
+  memory_is_the_bays_own(week, crop, minute)
+  least_run_is_true(week, crop, minute - 1)
+}
+
+// The mist is the plan's, to which mist that was finishing is off. The one exception is a run that
+// the plan would stop within 15 minutes, which is finished gently, and says when it ends.
+pub proof fn only_a_short_run_is_finished(week: Week, crop: Crop, minute: Minute) {
+  spec bay = bay_at(week, crop, minute)
+  spec earlier = chosen_at(week, crop, minute - 1)
+  spec judged = if earlier.mist.reason is :finishing(_) { Choice {} } else { earlier.mist }
+  spec so_far = minutes_misting(week, crop, minute - 1)
+  spec mist = chosen_at(week, crop, minute).mist
+
+  require minute <= week.now
+
+  claim if plan.make(bay.decision.situation, PerDevice { ..earlier, mist: judged }) returns usual {
+    if usual.mist.level == 0
+        and 0 < so_far < 15
+        and not (guesses_at(week, crop, minute) or bay.is_flagged()) {
+      mist.level == min(20, earlier.mist.level)
+        and mist.reason is :finishing(until)
+        and until == minute - so_far + 15
+    } else {
+      mist == usual.mist
+    }
+  }
+
+  memory_is_the_bays_own(week, crop, minute)
+  if minute > 0 { least_run_is_true(week, crop, minute - 1) }
+}
+
+// Finishing never starts the mist, raises it, takes it past its 15th minute, or goes on through a
+// guess or a flag.
+pub proof fn finishing_adds_little_water(week: Week, crop: Crop, minute: Minute) {
+  spec mist = chosen_at(week, crop, minute).mist
+
+  require minute <= week.now and mist.reason is :finishing(_)
+
+  claim 0 < mist.level <= 20 and mist.level <= chosen_at(week, crop, minute - 1).mist.level
+  claim minutes_misting(week, crop, minute) <= 15
+  claim not guesses_at(week, crop, minute) and not bay_at(week, crop, minute).is_flagged()
+
+  memory_is_the_bays_own(week, crop, minute)
+  if minute > 0 { least_run_is_true(week, crop, minute - 1) }
+}
+
+// Heat, vents and shade are the plan's, and would be the same whatever the mist had been doing.
+pub proof fn least_run_changes_no_other_device(
+  week: Week,
+  crop: Crop,
+  minute: Minute,
+  mist: Choice,
+) {
+  spec situation = bay_at(week, crop, minute).decision.situation
+  spec chosen = chosen_at(week, crop, minute)
+
+  require minute <= week.now
+
+  claim if plan.make(situation, PerDevice {
+    ..chosen_at(week, crop, minute - 1),
+    mist,
+  }) returns usual {
+    chosen.heat == usual.heat and chosen.vents == usual.vents and chosen.shade == usual.shade
+  }
+
+  memory_is_the_bays_own(week, crop, minute)
+}
+
 // Whether this action starts, replaces or cancels the override of one device in one bay.
 spec fn concerns(action: Event, crop: Crop, device: Device) -> Bool {
   action.crop == crop and action.change.is_for(device)
@@ -340,6 +438,19 @@ proof fn wait_is_true(week: Week, crop: Crop, minute: Minute, length: Int) {
 
   memory_is_the_bays_own(week, crop, minute)
   if minute > 0 and length > 0 { wait_is_true(week, crop, minute - 1, length - 1) }
+}
+
+proof fn least_run_is_true(week: Week, crop: Crop, minute: Minute) {
+  spec decision = bay_at(week, crop, minute).decision
+
+  require minute <= week.now
+
+  claim if decision.wanted.mist.level > 0 {
+    decision.least_run.until == minute - minutes_misting(week, crop, minute) + 16
+  }
+
+  memory_is_the_bays_own(week, crop, minute)
+  if minute > 0 { least_run_is_true(week, crop, minute - 1) }
 }
 
 spec fn obeys(bay: Bay, device: Device) -> Bool {
