@@ -100,6 +100,7 @@ pub fn Bay.new(truth: Truth, setup: Setup, memory: Memory, changes: [Change]) ->
 
     invariant identical(bay.truth, truth) and bay.decision.follows(memory)
 
+    // A jam changes nothing that the controller is told, so the vent sticks at what it orders.
     spec before = bay
     bay = settle(truth, bay.setup_after(change), memory)
     prove if change == :jam { identical(bay.decision.inputs, before.decision.inputs) }
