@@ -130,6 +130,14 @@ pub spec fn Setup.has_just_jammed(self, changes: [Change]) -> Bool {
 
 fn settle(truth: Truth, setup: Setup, memory: Memory) -> Bay {
   claim identical(result.truth, truth) and result.setup.overrides == setup.overrides
+  claim identical(result.setup.sensors, setup.sensors)
+  claim result.setup.jammed_at
+    == if truth.outdoors.wind >= 40 and setup.jammed_at is not none {
+      some(0)
+    } else {
+      setup.jammed_at
+    }
+
   claim result.decision.follows(memory)
 
   Truth { minute, crop, outdoors, climate } = truth
@@ -168,6 +176,10 @@ fn Bay.setup_after(self, change: Change) -> Setup {
     :jam => some(@running.vents)
     :unjam => none
     else => @setup.jammed_at
+  }
+
+  claim if change == :jam {
+    identical(result.sensors, @setup.sensors) and result.overrides == @setup.overrides
   }
 
   // Breaking a part in the way that it's already broken leaves it as it is.
