@@ -102,3 +102,13 @@ test "an acknowledgment of an alarm that's quiet by then doesn't put off its rin
   expect state(edit week, at(:monday, 18, 59), :cucumbers, :guessing) == "quiet"
   expect state(edit week, at(:monday, 19), :cucumbers, :guessing) == "ringing"
 }
+
+test "two sensors that drift together and outvote the sound one raise an alarm before any mold" {
+  var week = Week(at(:tuesday, 21), [])
+  week.act(:cucumbers, :drift(:b))
+  week.go_to(at(:wednesday, 2, 13))
+  bay = week.at(week.now).bay(:cucumbers)
+  expect bay.decision.vote.left_out is some(:a) and bay.truth.climate.mold == 0.0
+  expect week.board_at(week.now).alarms().map(one => (one.title(), one.raised))
+    == [("Cucumbers: sensor left out", week.now)]
+}
