@@ -102,6 +102,20 @@ pub proof fn guessing_alarm_is_the_alert(week: Week, crop: Crop, minute: Minute)
   monitor_carries_on(week, crop, :guessing, minute)
 }
 
+spec fn has_sensor_out(week: Week, crop: Crop, minute: Int) -> Bool {
+  require minute <= week.now
+
+  minute >= 0 and week.at(minute).bay(crop).decision.vote.left_out is not none
+}
+
+// A bay never has a sensor left out for four hours without an alarm, whichever sensors they are.
+pub proof fn no_sensor_stays_out_in_silence(week: Week, crop: Crop, minute: Minute) {
+  require minute <= week.now
+  require every earlier in minute - 239..=minute { has_sensor_out(week, crop, earlier) }
+
+  claim any trouble: Trouble { alarm_at(week, crop, trouble, minute) is not none }
+}
+
 // A standing alarm is ringing, unless the grower acknowledged it less than 4 hours ago, and none of
 // its kind in its bay has cleared since the raising that they acknowledged.
 pub proof fn only_its_own_acknowledgment_quiets_an_alarm(
