@@ -32,7 +32,7 @@ spec fn temperature_at(week: Week, crop: Crop, trouble: Trouble, minute: Int) ->
   require 0 <= minute <= week.now
 
   bay = week.at(minute).bay(crop)
-  if trouble == :guessing or not bay.decision.situation.is_guessing() {
+  if trouble is :guessing | :left_out or not bay.decision.situation.is_guessing() {
     return bay.belief().temperature
   }
 
@@ -84,7 +84,7 @@ pub proof fn fifteen_bad_minutes_raise_an_alarm(
   spec all_bad = every earlier in minute - 14..=minute { is_bad(week, crop, trouble, earlier) }
   spec any_bad = any earlier in minute - 29..=minute { is_bad(week, crop, trouble, earlier) }
 
-  require minute <= week.now and trouble != :guessing
+  require minute <= week.now and trouble is :cold | :hot
 
   claim (alarm_at(week, crop, trouble, minute) is not none) == (all_bad or (stood and any_bad))
 
@@ -108,12 +108,25 @@ spec fn has_sensor_out(week: Week, crop: Crop, minute: Int) -> Bool {
   minute >= 0 and week.at(minute).bay(crop).decision.vote.left_out is not none
 }
 
+// The alarm for a sensor stands just when the bay has had one out in each of the last 240 minutes.
+pub proof fn four_hours_out_raise_an_alarm(week: Week, crop: Crop, minute: Minute) {
+  require minute <= week.now
+
+  claim (alarm_at(week, crop, :left_out, minute) is not none)
+    == every earlier in minute - 239..=minute { has_sensor_out(week, crop, earlier) }
+
+  monitor_carries_on(week, crop, :left_out, minute)
+  minutes_out_are_true(week, crop, minute, 240)
+}
+
 // A bay never has a sensor left out for four hours without an alarm, whichever sensors they are.
 pub proof fn no_sensor_stays_out_in_silence(week: Week, crop: Crop, minute: Minute) {
   require minute <= week.now
   require every earlier in minute - 239..=minute { has_sensor_out(week, crop, earlier) }
 
   claim any trouble: Trouble { alarm_at(week, crop, trouble, minute) is not none }
+
+  four_hours_out_raise_an_alarm(week, crop, minute)
 }
 
 // A standing alarm is ringing, unless the grower acknowledged it less than 4 hours ago, and none of
@@ -223,7 +236,7 @@ proof fn monitor_carries_on(week: Week, crop: Crop, trouble: Trouble, minute: Mi
 proof fn counts_are_true(week: Week, crop: Crop, trouble: Trouble, minute: Minute, length: Int) {
   spec monitor = monitor_at(week, crop, trouble, minute)
 
-  require minute <= week.now and length >= 1 and trouble != :guessing
+  require minute <= week.now and length >= 1 and trouble is :cold | :hot
 
   claim monitor.minutes_beyond >= 0 and 0 <= monitor.minutes_within <= minute + 1
   claim monitor.alarm is none or monitor.minutes_within <= minute
@@ -239,6 +252,21 @@ proof fn counts_are_true(week: Week, crop: Crop, trouble: Trouble, minute: Minut
 
   if minute > 0 {
     counts_are_true(week, crop, trouble, minute - 1, max(1, length - 1))
+  }
+}
+
+proof fn minutes_out_are_true(week: Week, crop: Crop, minute: Minute, length: Int) {
+  spec count = monitor_at(week, crop, :left_out, minute).minutes_beyond
+
+  require minute <= week.now and length >= 1
+
+  claim count >= 0
+  claim (count >= length)
+    == every earlier in minute + 1 - length..=minute { has_sensor_out(week, crop, earlier) }
+
+  monitor_carries_on(week, crop, :left_out, minute)
+  if minute > 0 {
+    minutes_out_are_true(week, crop, minute - 1, max(1, length - 1))
   }
 }
 

@@ -9,18 +9,19 @@ test "the clock plays at the chosen speed, pauses and steps" {
   tab = open_tab("/")
   wait(1s)
   expect time_shown(tab) == "Monday 11:00"
+  tab.click("+1 h")
   tab.click("Play")
   wait(1050ms)
   tab.click("Pause")
   wait(1s)
-  expect time_shown(tab) == "Monday 12:00"
+  expect time_shown(tab) == "Monday 13:00"
   tab.type("Speed", "10 min/s")
   tab.click("Play")
   wait(1050ms)
   tab.click("Pause")
   tab.click("+1 h")
   tab.click("+1 min")
-  expect time_shown(tab) == "Monday 13:11"
+  expect time_shown(tab) == "Monday 14:11"
 }
 
 test "the clock stops at the end of the week, and can be turned back" {
@@ -260,14 +261,15 @@ test "an override that was saved at version 1 still runs, if it ends within the 
 
 test "two tabs share their changes but not their clocks, and the last clock to move is saved" {
   (first, second) = (open_tab("/"), open_tab("/"))
+  first.click("+1 h")
   first.click("Play")
   second.click("Jam vent")
   wait(1050ms)
   first.click("Pause")
-  expect time_shown(first) == "Monday 12:00" and first.is_visible("Free vent")
+  expect time_shown(first) == "Monday 13:00" and first.is_visible("Free vent")
   expect time_shown(second) == "Monday 11:00" and second.is_visible("Free vent")
   third = open_tab("/")
-  expect time_shown(third) == "Monday 12:00" and third.is_visible("Free vent")
+  expect time_shown(third) == "Monday 13:00" and third.is_visible("Free vent")
 }
 
 test "looking at a bay in one tab doesn't erase a change that was made in another" {

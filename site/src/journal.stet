@@ -1,5 +1,5 @@
 // What's worth writing down about a minute, found by comparing it with the one before.
-import ./alarms/alarm { Alarm, Trouble, minutes_to_clear, quiet_minutes }
+import ./alarms/alarm { Alarm, Trouble, minutes_out_to_raise, minutes_to_clear, quiet_minutes }
 import ./alarms/board { Board }
 import ./alarms/limits { Limits }
 import ./clock { Minute }
@@ -83,7 +83,7 @@ pub fn alarm_entries(before: Board, now: Board, house: Greenhouse) -> List<Entry
         }
 
         if standing.quiet?.since == minute {
-          text = "The {trouble.name} alarm was acknowledged."
+          text = "The {trouble.word} alarm was acknowledged."
           found.push(Entry { minute, crop, kind: :grower, text })
         }
       } else if earlier is not none {
@@ -165,17 +165,30 @@ fn vote_notes(before: Bay, now: Bay) -> List<Note> {
 fn ringing_text(earlier: Alarm?, ringing: Alarm, bay: Bay, limits: Limits) -> Text {
   trouble = ringing.trouble
   quiet = earlier?.quiet else {
-    if trouble == :guessing { return explain.guess(bay.decision) }
-    return "{trouble.label}, {figures(trouble, bay, limits)}"
+    return match trouble {
+      :cold | :hot => "{trouble.label}, {figures(trouble, bay, limits)}"
+      :guessing => explain.guess(bay.decision)
+      :left_out => "The bay has had a sensor left out for {clock.duration_text(minutes_out_to_raise)}. {doubt(bay)}"
+    }
   }
 
   again: Text = if ringing.rang == quiet.until() {
-    "The {trouble.name} alarm still stands after {clock.duration_text(quiet_minutes)}, and rings again"
+    "The {trouble.word} alarm still stands after {clock.duration_text(quiet_minutes)}, and rings again"
   } else {
-    "It's worse than when it was acknowledged, so the {trouble.name} alarm rings again"
+    "It's worse than when it was acknowledged, so the {trouble.word} alarm rings again"
   }
 
-  if trouble == :guessing { "{again}." } else { "{again}, {figures(trouble, bay, limits)}" }
+  match trouble {
+    :cold | :hot => "{again}, {figures(trouble, bay, limits)}"
+    :guessing => "{again}."
+    :left_out => "{again}. {doubt(bay)}"
+  }
+}
+
+fn doubt(bay: Bay) -> Text {
+  sensor = bay.decision.vote.left_out else panic("this alarm stands only while a sensor is out")
+  (left, right) = sensor.neighbors()
+  "Sensor {sensor.letter()} is out, and either it's wrong or {left.letter()} and {right.letter()} both are."
 }
 
 fn figures(trouble: Trouble, bay: Bay, limits: Limits) -> Text {
@@ -190,7 +203,8 @@ fn figures(trouble: Trouble, bay: Bay, limits: Limits) -> Text {
 
 table clear_text(trouble: Trouble) -> Text {
   :guessing => "The controller stopped guessing {clock.duration_text(all_clear_minutes)} ago."
-  _         => "The {trouble.name} alarm cleared, after {clock.duration_text(minutes_to_clear)} within its limit."
+  :left_out => "The sensor alarm cleared, since all three sensors count."
+  _         => "The {trouble.word} alarm cleared, after {clock.duration_text(minutes_to_clear)} within its limit."
 }
 
 fn dew_notes(before: Bay, now: Bay) -> List<Note> {

@@ -63,9 +63,12 @@ test "a grower who ignores the alert still loses the crop" {
   expect week.at(week.now).bay(:cucumbers).truth.climate.mold > 99.0
 }
 
-fn alarm_notes(week: Week) -> List<Text> {
+fn alarm_notes(week: Week, crop: Crop) -> List<Text> {
   week.entries_so_far()
-    .filter(entry => ["alarm", "limit", "guessing"].any(word => entry.text.contains(word)))
+    .filter(entry => entry.crop == crop)
+    .filter(
+      entry => ["alarm", "limit", "guessing", "left out"].any(word => entry.text.contains(word))
+    )
     .map(entry => "{clock.stamp(entry.minute)} {entry.place()} {entry.kind.label}: {entry.text}")
 }
 
@@ -76,7 +79,7 @@ test "an alarm rings again each time that it's 3 °C worse, but not while it's l
   acknowledge(edit week, :seedlings, :cold)
   week.go_to(at(:tuesday, 9))
   again = "Seedlings Alert: It's worse than when it was acknowledged, so the cold alarm rings again"
-  expect alarm_notes(week) == [
+  expect alarm_notes(week, :seedlings) == [
     "Mon 21:22 Seedlings Alert: Too cold, at 15.5 °C against a limit of 16 °C.",
     "Mon 21:22 Seedlings You: The cold alarm was acknowledged.",
     "Mon 23:39 {again}, at 12.5 °C against a limit of 16 °C.",
@@ -90,19 +93,36 @@ test "a guess rings again after 4 hours, and a chill behind it names its sensor"
   var week = fool_the_vote(at(:monday, 14, 55))
   acknowledge(edit week, :cucumbers, :guessing)
   week.go_to(at(:monday, 20))
-  expect alarm_notes(week) == [
+  expect alarm_notes(week, :cucumbers) == [
     "Mon 14:55 Cucumbers Alert: The controller is guessing, because sensors A and B haven't moved for 1 h or more and seem stuck.",
     "Mon 14:55 Cucumbers You: The guessing alarm was acknowledged.",
     "Mon 18:55 Cucumbers Alert: The guessing alarm still stands after 4 h, and rings again.",
+    "Mon 19:04 Cucumbers Alert: The bay has had a sensor left out for 4 h. Sensor C is out, and either it's wrong or A and B both are.",
     "Mon 19:08 Cucumbers Alert: Too cold, at 15.0 °C against a limit of 16 °C. That's sensor C's reading, since the belief is only a guess.",
   ]
+}
+
+test "the sensor alarm names the one that's out each time that it rings" {
+  var week = Week(at(:tuesday, 21), [])
+  week.act(:cucumbers, :drift(:b))
+  week.go_to(at(:wednesday, 13))
+  acknowledge(edit week, :cucumbers, :left_out)
+  week.go_to(at(:wednesday, 17))
+  expect alarm_notes(week, :cucumbers).filter(note => note.contains(" sensor ")) == [
+    "Wed 02:13 Cucumbers Alert: The bay has had a sensor left out for 4 h. Sensor A is out, and either it's wrong or B and C both are.",
+    "Wed 13:00 Cucumbers You: The sensor alarm was acknowledged.",
+    "Wed 17:00 Cucumbers Alert: The sensor alarm still stands after 4 h, and rings again. Sensor B is out, and either it's wrong or A and C both are.",
+  ]
+  expect alarm_notes(week, :tomatoes)[1]
+    == "Mon 20:50 Tomatoes All clear: The sensor alarm cleared, since all three sensors count."
 }
 
 test "limits that take back an alarm in its first minute take back its entries too" {
   var week = Week(at(:monday, 21, 22), experiments.all[1].actions())
   acknowledge(edit week, :seedlings, :cold)
   set_limits(edit week, :seedlings, 5, 28)
-  expect alarm_notes(week) == ["Mon 21:22 Seedlings You: The alarm limits were set to 5 and 28 °C."]
+  expect alarm_notes(week, :seedlings)
+    == ["Mon 21:22 Seedlings You: The alarm limits were set to 5 and 28 °C."]
 }
 
 // The rest of this file works the guesses out again from the readings and the vote, with no memory.

@@ -114,13 +114,20 @@ test "mist stops before the leaves are wet, though the air is warming faster tha
   }
 }
 
-test "left alone, playing stops just twice" {
+test "left alone, playing stops just five times" {
   var week = Week(0, []), stops = List<(Text, Crop, Trouble)>()
   while week.play_on(clock.last_minute, week.rings_now()) is some(ring) {
     stops.push((clock.stamp(week.now), ring.crop, ring.trouble))
   }
 
-  expect stops == [("Thu 13:11", :lettuce, :hot), ("Sat 12:09", :lettuce, :hot)] and week.is_over()
+  expect stops == [
+    ("Mon 11:33", :tomatoes, :left_out),
+    ("Wed 02:11", :cucumbers, :left_out),
+    ("Thu 13:11", :lettuce, :hot),
+    ("Sat 12:09", :lettuce, :hot),
+    ("Sat 20:16", :lettuce, :left_out),
+  ]
+  expect week.is_over()
 }
 
 // The rest of this file checks the brief's rules from the outside, with its own arithmetic.

@@ -10,14 +10,20 @@ import ./limits { Limits }
 pub const minutes_to_raise = 15
 pub const minutes_to_clear = 30
 
+// The readings can't tell who's right, so the grower is called once a sensor has been out this
+// long.
+pub const minutes_out_to_raise = 4 * clock.hour
+
 // An acknowledged alarm rings again after this long, or once it's this much worse.
 pub const quiet_minutes = 4 * clock.hour
 const worsening_to_ring: Tenths = 3.0
 
-pub table Trouble | label: Str {
-  cold            | "Too cold"
-  hot             | "Too hot"
-  guessing        | "Guessing"
+// `word` is for a sentence, as in "the cold alarm".
+pub table Trouble | label: Str        | word: Str {
+  cold            | "Too cold"        | "cold"
+  hot             | "Too hot"         | "hot"
+  guessing        | "Guessing"        | "guessing"
+  left_out        | "Sensor left out" | "sensor"
 }
 
 // What the grower can ask of a bay's alarms. An acknowledgment says when its alarm was raised.
@@ -33,20 +39,22 @@ pub fn Trouble.temperature(self, decision: Decision) -> Tenths {
   }
 }
 
-// How much worse the second temperature is than the first. None makes a guess any worse.
+// How much worse the second temperature is than the first. Only cold and heat can get worse.
 fn Trouble.worsening(self, from: Tenths, to: Tenths) -> Tenths {
   match self {
     :cold => from - to
     :hot => to - from
-    :guessing => 0.0
+    :guessing | :left_out => 0.0
   }
 }
 
-fn Trouble.is_beyond(self, limits: Limits, temperature: Tenths) -> Bool {
+// Whether this minute counts toward raising the alarm. The alert for guessing keeps its own count.
+fn Trouble.is_beyond(self, limits: Limits, decision: Decision) -> Bool {
   match self {
-    :cold => temperature.units < limits.low * 10
-    :hot => temperature.units > limits.high * 10
+    :cold => @temperature(decision).units < limits.low * 10
+    :hot => @temperature(decision).units > limits.high * 10
     :guessing => false
+    :left_out => decision.vote.left_out is not none
   }
 }
 
@@ -89,7 +97,7 @@ pub fn Monitor.next(
   requests: [Request],
 ) -> Monitor {
   temperature = trouble.temperature(decision)
-  is_beyond = trouble.is_beyond(limits, temperature)
+  is_beyond = trouble.is_beyond(limits, decision)
   var later = Monitor {
     minutes_beyond: if is_beyond { @minutes_beyond + 1 } else { 0 },
     minutes_within: if is_beyond { 0 } else { @minutes_within + 1 },
@@ -98,6 +106,7 @@ pub fn Monitor.next(
 
   stands = match trouble {
     :guessing => decision.guess_alert != :clear
+    :left_out => later.minutes_beyond >= minutes_out_to_raise
     :cold | :hot if @alarm is none => later.minutes_beyond >= minutes_to_raise
     :cold | :hot => later.minutes_within < minutes_to_clear
   }

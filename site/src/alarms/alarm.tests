@@ -3,7 +3,7 @@ import ../experiments
 import ../helpers { acknowledge, set_limits }
 import ../week { Week }
 
-// Each alarm that has cleared: when it stood, and its worst temperature.
+// Each alarm that has cleared: when it stood, and the worst temperature of a cold or hot one.
 fn history(week: Week) -> List<Text> {
   var found = List<Text>()
   for minute in 1..=week.now {
@@ -11,9 +11,8 @@ fn history(week: Week) -> List<Text> {
       for trouble in Trouble.all {
         ended = week.board_at(minute - 1).alarm(crop, trouble) else continue
         if week.board_at(minute).alarm(crop, trouble) is not none { continue }
-        found.push(
-          "{crop.name} {trouble.name}, {clock.stamp(ended.raised)} to {clock.stamp(minute)}, {ended.worst}"
-        )
+        text = "{crop.name} {trouble.word}, {clock.stamp(ended.raised)} to {clock.stamp(minute)}"
+        found.push(if trouble is :cold | :hot { "{text}, {ended.worst}" } else { text })
       }
     }
   }
@@ -21,14 +20,20 @@ fn history(week: Week) -> List<Text> {
   found
 }
 
-test "left alone, only the lettuce has alarms" {
-  expect history(Week(clock.last_minute, []))
-    == ["lettuce hot, Thu 13:11 to Thu 15:50, 25.7", "lettuce hot, Sat 12:09 to Sat 16:42, 27.0"]
+test "left alone, each faulty sensor raises an alarm, and the lettuce is twice too hot" {
+  expect history(Week(clock.last_minute, [])) == [
+    "tomatoes sensor, Mon 11:33 to Mon 20:50",
+    "cucumbers sensor, Wed 02:11 to Wed 16:59",
+    "lettuce hot, Thu 13:11 to Thu 15:50, 25.7",
+    "lettuce hot, Sat 12:09 to Sat 16:42, 27.0",
+    "lettuce sensor, Sat 20:16 to Sun 10:59",
+  ]
 }
 
 test "a vent that's jammed before the frost leaves the seedlings too cold all night" {
   week = Week(at(:tuesday, 9), experiments.all[1].actions())
-  expect history(week) == ["seedlings cold, Mon 21:22 to Tue 08:38, 8.6"]
+  expect history(week)
+    == ["tomatoes sensor, Mon 11:33 to Mon 20:45", "seedlings cold, Mon 21:22 to Tue 08:38, 8.6"]
 }
 
 test "in a guess, cold goes by the coldest sensor, though it's left out" {
@@ -42,13 +47,15 @@ test "in a guess, cold goes by the coldest sensor, though it's left out" {
   expect bay.belief().temperature == 25.4 and bay.running.heat == 0
 }
 
-test "two sensors that drift together hide a real chill" {
+test "two sensors that drift together hide a real chill, and raise only the sensor alarm" {
   var week = Week(at(:monday, 15), [])
   week.act(:cucumbers, :drift(:a))
   week.act(:cucumbers, :drift(:b))
   week.go_to(at(:tuesday, 4))
   expect week.at(week.now).bay(:cucumbers).truth.climate.temperature < 14.0
-  expect Trouble.all.all(trouble => week.board_at(week.now).alarm(:cucumbers, trouble) is none)
+  expect Trouble.all.filter(
+    trouble => week.board_at(week.now).alarm(:cucumbers, trouble) is not none
+  ) == [:left_out]
 }
 
 fn state(edit week: Week, minute: Minute, crop: Crop, trouble: Trouble) -> Str {
@@ -111,4 +118,21 @@ test "two sensors that drift together and outvote the sound one raise an alarm b
   expect bay.decision.vote.left_out is some(:a) and bay.truth.climate.mold == 0.0
   expect week.board_at(week.now).alarms().map(one => (one.title(), one.raised))
     == [("Cucumbers: sensor left out", week.now)]
+
+  // The same alarm carries on once B is left out in A's place.
+  week.go_to(clock.last_minute)
+  left_out = [
+    at(:tuesday, 22, 13), at(:tuesday, 22, 14), at(:wednesday, 15, 59), at(:wednesday, 16),
+  ].map(minute => week.at(minute).bay(:cucumbers).decision.vote.left_out?.letter() else "none")
+  expect left_out == ["none", "A", "A", "B"]
+  expect week.board_at(week.now).alarm(:cucumbers, :left_out)?.raised == at(:wednesday, 2, 13)
+}
+
+test "a sensor that's out for 239 minutes raises no alarm, and one that's out for 240 does" {
+  for (minutes, expected) in [(34, ""), (35, "tomatoes sensor, Mon 11:33 to Mon 11:34")] {
+    var week = Week(at(:monday, 10, minutes), [])
+    week.act(:tomatoes, :repair(:b))
+    week.go_to(at(:monday, 12))
+    expect history(week).join(", ") == expected and week.board_at(week.now).alarms().is_empty()
+  }
 }

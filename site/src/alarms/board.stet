@@ -10,6 +10,7 @@ pub data BayAlarms {
   cold: Monitor = Monitor {},
   hot: Monitor = Monitor {},
   guessing: Monitor = Monitor {},
+  left_out: Monitor = Monitor {},
 }
 
 pub fn BayAlarms.new(crop: Crop) -> BayAlarms { BayAlarms { limits: first_limits(crop) } }
@@ -19,6 +20,7 @@ pub fn BayAlarms.monitor(self, trouble: Trouble) -> Monitor {
     :cold => @cold
     :hot => @hot
     :guessing => @guessing
+    :left_out => @left_out
   }
 }
 
@@ -34,6 +36,7 @@ pub fn BayAlarms.next(self, minute: Minute, decision: Decision, requests: [Reque
     cold: @cold.next(:cold, minute, decision, limits, requests),
     hot: @hot.next(:hot, minute, decision, limits, requests),
     guessing: @guessing.next(:guessing, minute, decision, limits, requests),
+    left_out: @left_out.next(:left_out, minute, decision, limits, requests),
   }
 }
 
@@ -60,7 +63,7 @@ pub fn Board.alarm(self, crop: Crop, trouble: Trouble) -> Alarm? {
   @bay(crop).monitor(trouble).alarm
 }
 
-// The standing alarms. Ties keep their order, from west to east and then cold, hot and guessing.
+// The standing alarms. Ties keep their order, from west to east and then as Trouble lists them.
 pub fn Board.alarms(self) -> List<Alarm> {
   Crop.all
     .flat_map(crop => Trouble.all.filter_map(trouble => @alarm(crop, trouble)))

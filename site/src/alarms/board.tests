@@ -21,13 +21,25 @@ test "alarms that were raised together are listed west to east, and then cold, h
     == ["Tomatoes: too hot", "Tomatoes: guessing", "Lettuce: too cold", "Lettuce: guessing"]
 }
 
-test "a bay can have all three alarms, and acknowledging quiets just one" {
+test "a bay can have all four alarms, and acknowledging quiets just one" {
   var week = Week(clock.at(:monday, 20), experiments.all[0].actions())
   set_limits(edit week, :cucumbers, 16, 21)
   week.go_to(week.now + 14)
   acknowledge(edit week, :cucumbers, :cold)
-  expect week.board_at(week.now).alarms().map(one => (one.trouble, one.is_ringing()))
-    == [(:guessing, true), (:hot, true), (:cold, false)]
+  expect week.board_at(week.now)
+      .alarms()
+      .filter(one => one.crop == :cucumbers)
+      .map(one => (one.trouble, one.is_ringing()))
+    == [(:guessing, true), (:left_out, true), (:hot, true), (:cold, false)]
+}
+
+test "the sensor alarm comes after guessing in a tie" {
+  var week = Week(clock.at(:monday, 10, 33), [])
+  week.act(:tomatoes, :freeze(:a))
+  week.act(:tomatoes, :freeze(:c))
+  week.go_to(clock.at(:monday, 11, 33))
+  expect week.board_at(week.now).alarms().map(one => (one.trouble, one.raised))
+    == [(:guessing, week.now), (:left_out, week.now)]
 }
 
 // The rest of this file is a plain model, which looks back over the week and keeps no counts.
@@ -55,13 +67,16 @@ fn is_bad(week: Week, crop: Crop, trouble: Trouble, minute: Int) -> Bool {
 // Returns the minutes and kinds of the entries that the journal should have.
 fn expect_as_modeled(week: Week, crop: Crop, trouble: Trouble) -> List<(Int, Kind)> {
   var bad = List<Bool>(), seen = List<Tenths>(), notes = List<(Int, Kind)>()
-  var raised: Int? = none, acknowledged: Int? = none
+  var out = List<Bool>(), raised: Int? = none, acknowledged: Int? = none
   for minute in 0..=week.now {
     bad.push(is_bad(week, crop, trouble, minute))
+    out.push(week.at(minute).bay(crop).decision.vote.left_out is not none)
     temperature = temperature_for(week, crop, trouble, minute)
     is_alerted = week.at(minute).bay(crop).has_guess_alert()
     (raises, clears) = if trouble == :guessing {
       (is_alerted, not is_alerted)
+    } else if trouble == :left_out {
+      (minute >= 239 and not out[minute - 239..].has(false), not out[minute])
     } else {
       (
         minute >= 14 and not bad[minute - 14..].has(false),
@@ -98,7 +113,7 @@ fn expect_as_modeled(week: Week, crop: Crop, trouble: Trouble) -> List<(Int, Kin
 
     found = week.board_at(minute).alarm(crop, trouble)
     expect found?.raised == raised and found?.quiet?.since == acknowledged
-    if found is some(standing) and trouble != :guessing {
+    if found is some(standing) and trouble is :cold | :hot {
       seen.push(temperature)
       expect standing.worst == if trouble == :cold { seen.min() } else { seen.max() }
     }
@@ -137,7 +152,9 @@ test "whatever the grower does, the alarms match the model, and alter nothing in
   expected = Trouble.all.flat_map(trouble => expect_as_modeled(week, crop, trouble))
   written = week.entries_so_far().filter(
     entry => entry.crop == crop
-      and ["Too ", "cold alarm", "hot alarm", "guessing"].any(words => entry.text.contains(words))
+      and ["Too ", "cold alarm", "hot alarm", "guessing", "sensor alarm", "sensor left out"].any(
+        words => entry.text.contains(words)
+      )
   )
   expect written.map(entry => (Int(entry.minute), entry.kind)) == expected.sorted_by(note => note.0)
 

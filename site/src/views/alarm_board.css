@@ -9,7 +9,7 @@
   color: white;
 }
 
-/* Twelve alarms mustn't fill a phone's screen. */
+/* Sixteen alarms mustn't fill a phone's screen. */
 .banner p {
   display: -webkit-box;
   -webkit-box-orient: vertical;

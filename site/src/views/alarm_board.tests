@@ -32,6 +32,19 @@ test "the frost rings again each time that it's 3 °C worse, and Next alert stop
   expect text_of(tab, ".banner p, .tab-alarm") == ""
 }
 
+test "Play first pauses for a sensor, whose acknowledgment is saved and lasts 4 hours" {
+  tab = open_tab("/")
+  tab.click("Play")
+  expect next_pause(tab) == "Monday 11:33, Tomatoes"
+  sensor = "Tomatoes: sensor left out | Raised Mon 11:33"
+  expect board_text(tab) == "{sensor} | Ringing"
+  tab.click("Acknowledge Tomatoes: sensor left out")
+  tab.reload()
+  expect board_text(tab) == "{sensor} | Quiet until Mon 15:33"
+  tab.click("Play")
+  expect next_pause(tab) == "Monday 15:33, Tomatoes" and board_text(tab) == "{sensor} | Ringing"
+}
+
 test "the board puts ringing alarms first, and then the earliest, whichever bay is chosen" {
   set_time_limit(120s)
   tab = open_tab("/")
@@ -39,7 +52,7 @@ test "the board puts ringing alarms first, and then the earliest, whichever bay 
   tab.click("Fool the vote")
   expect next_pause(tab) == "Monday 14:55, Cucumbers"
   tab.click("Acknowledge Cucumbers: guessing")
-  for time in ["18:55", "19:08"] {
+  for time in ["18:55", "19:04", "19:08"] {
     tab.click("Play")
     expect next_pause(tab) == "Monday {time}, Cucumbers"
     tab.click(css(".tab-lettuce"))
@@ -47,13 +60,17 @@ test "the board puts ringing alarms first, and then the earliest, whichever bay 
 
   guessing = "Cucumbers: guessing | Raised Mon 14:55"
   cold = "Cucumbers: too cold | Raised Mon 19:08 | Worst 15.0 °C | Ringing"
-  expect board_text(tab) == "{guessing} | Ringing | {cold}"
+  sensors = [
+    "Tomatoes: sensor left out | Raised Mon 11:33 | Ringing",
+    "Cucumbers: sensor left out | Raised Mon 19:04 | Ringing",
+  ]
+  expect board_text(tab) == "{sensors[0]} | {guessing} | Ringing | {sensors[1]} | {cold}"
   expect text_of(tab, ".banner p")
-    == "2 alarms are ringing. Cucumbers: guessing. Cucumbers: too cold."
-  expect text_of(tab, ".tab-cucumbers .tab-alarm") == "Too cold | Guessing"
-  expect tab.count(css(".tab-alarm")) == 2
+    == "4 alarms are ringing. Tomatoes: sensor left out. Cucumbers: guessing. Cucumbers: sensor left out. Cucumbers: too cold."
+  expect text_of(tab, ".tab-cucumbers .tab-alarm") == "Too cold | Guessing | Sensor left out"
+  expect tab.count(css(".tab-alarm")) == 4
   tab.click("Acknowledge Cucumbers: guessing")
-  expect board_text(tab) == "{cold} | {guessing} | Quiet until Mon 23:08"
+  expect board_text(tab) == "{sensors.join(" | ")} | {cold} | {guessing} | Quiet until Mon 23:08"
     and chosen_bay(tab) == "Lettuce"
 }
 

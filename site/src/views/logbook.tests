@@ -37,6 +37,8 @@ test "the next alert stops the clock, and turns to its bay" {
   tab = open_tab("/")
   tab.click("Play")
   tab.click("Next alert")
+  expect time_shown(tab) == "Monday 11:33" and tab.is_visible("Play")
+  tab.click("Next alert")
   expect time_shown(tab).starts_with("Tuesday 22:") and tab.is_visible("Play")
   expect text_of(tab, "[role=tab][aria-selected=true] b") == "Cucumbers"
   expect tab.has_text(css(".toast"), "Cucumbers: Sensor C was voted out.")
@@ -59,6 +61,7 @@ test "the next alert stops at a guess, and gives its cause" {
   tab.click("Start over")
   tab.click(css(".tab-tomatoes"))
   tab.click("Drift sensor A")
+  tab.click("+1 h")
   tab.click("Next alert")
   expect time_shown(tab) == "Monday 12:19"
   expect tab.is_visible("Tomatoes: The controller is guessing, because the sensors' vote is split.")

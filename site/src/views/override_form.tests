@@ -19,13 +19,14 @@ test "a length that makes no sense is refused, and a usual one puts it right" {
 
 test "the clock waits for the form, and a form that's abandoned changes nothing" {
   tab = open_tab("/")
+  tab.click("+1 h")
   tab.click("Play")
   tab.click("Override mist")
   tab.type("Minutes", "7")
   wait(5s)
   tab.press("escape")
   wait(1050ms)
-  expect time_shown(tab) == "Monday 12:00" and text_of(tab, ".override") == ""
+  expect time_shown(tab) == "Monday 13:00" and text_of(tab, ".override") == ""
   tab.click("Override heat")
   expect tab.value("Minutes") == "60"
 }
