@@ -118,3 +118,15 @@ test "if another tab leaves nothing to drop, accepting asks no more, and keeps t
   tab.click("Drop and continue")
   expect saved_actions(tab) == [Event { ..thursdays_jam, minute: at(:monday, 12) }, tuesdays_freeze]
 }
+
+test "a fresh start or an experiment asks again about a change that another tab adds meanwhile" {
+  (tab, other) = (open_tab("/"), open_tab("/"))
+  tab.click("Jam vent")
+  tab.click(each("Start over", "Fool the vote"))
+  other.click("Freeze sensor A")
+  tab.click("Start fresh")
+  expect tab.is_visible("Start a fresh week?")
+  tab.click("Keep this week")
+  other.reload()
+  expect other.is_visible("Free vent") and other.is_visible("Repair sensor A")
+}

@@ -25,6 +25,7 @@ export async function settled(read, expected) {
 // `check` is given a function that makes a fresh profile, whose windows share their storage.
 export async function withChromium(check) {
   const server = createServer((request, response) => {
+    if (request.url === "/hold") return server.emit("hold", response);
     const path = request.url === "/" ? "/index.html" : request.url;
     try {
       const body = readFileSync(join(process.env.SITE, path));
@@ -34,7 +35,6 @@ export async function withChromium(check) {
     }
   }).listen(0, "127.0.0.1");
   await once(server, "listening");
-  const url = `http://127.0.0.1:${server.address().port}/`;
 
   const folder = mkdtempSync(join(tmpdir(), "greenhouse-"));
   const chromium = spawn(
@@ -52,7 +52,7 @@ export async function withChromium(check) {
         const target = { url: "about:blank", browserContextId, newWindow: true };
         const { targetId } = await send("Target.createTarget", target);
         const { sessionId } = await send("Target.attachToTarget", { targetId, flatten: true });
-        const window = new Window((method, params) => send(method, params, sessionId), url);
+        const window = new Window((method, params) => send(method, params, sessionId), server);
         await window.resize(1366, 1200);
         await window.load();
         return window;
@@ -87,7 +87,7 @@ function connect(input, output) {
 }
 
 class Window {
-  constructor(send, url) { Object.assign(this, { send, url }); }
+  constructor(send, server) { Object.assign(this, { send, server }); }
 
   // Runs a function in the page. It can't see the variables around it, so pass them as arguments.
   async run(code, ...args) {
@@ -98,8 +98,15 @@ class Window {
     return result.value;
   }
 
+  // Waits until the page would let its window close without asking, and then goes elsewhere.
+  async leave() {
+    await settled(() => this.run(() => dispatchEvent(new Event("beforeunload", { cancelable: true }))), true);
+    await this.send("Page.navigate", { url: "about:blank" });
+  }
+
   async load() {
-    await this.send("Page.navigate", { url: this.url });
+    await this.leave();
+    await this.send("Page.navigate", { url: `http://127.0.0.1:${this.server.address().port}/` });
     await settled(() => this.run(() => document.querySelector(".clock") !== null), true);
   }
 
@@ -134,5 +141,21 @@ class Window {
   async press(label) {
     await this.focus(label);
     await this.pressEnter();
+  }
+
+  // Keeps the window too busy to hear anything while `meanwhile` runs, and then presses the button.
+  async pressAfter(label, meanwhile) {
+    await this.focus(label);
+    const held = once(this.server, "hold");
+    const pressed = this.run(() => {
+      const request = new XMLHttpRequest();
+      request.open("GET", "/hold", false);
+      request.send();
+      document.activeElement.click();
+    });
+
+    const [response] = await held;
+    await meanwhile().finally(() => response.end());
+    await pressed;
   }
 }
