@@ -99,8 +99,4 @@ async function noSaveUndoesAFreshStart(newProfile) {
   await profile.close();
 }
 
-await withChromium(async newProfile => {
-  await noSaveErasesAnother(newProfile);
-  await noSaveUndoesAFreshStart(newProfile);
-  await slowWindowKeepsBoth(newProfile);
-});
+await Promise.all([slowWindowKeepsBoth, noSaveErasesAnother, noSaveUndoesAFreshStart].map(withChromium));

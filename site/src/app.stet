@@ -27,7 +27,16 @@ claim before Week.act(current, _, change) {
     or any desk.may_drop(agreed) returned is_accepted { is_accepted and current.drops_only(agreed) }
 }
 
+// Nor is any action removed from the save, unless they agreed to drop it or to start afresh.
+claim before desk.save(_, dropped) {
+  dropped.is_empty() or desk.may_drop returned true or desk.may_discard_changes returned true
+}
+
 view Page() {
+  if desk.is_open { <Desk/> }
+}
+
+view Desk() {
   <div id="desk" class="desk">
     <header class="top">
       <Toolbar/>

@@ -1,7 +1,14 @@
+import json
 import random
 import test_tabs { BrowserTab, css, open_blank_tab, open_tab, wait }
 import ./clock
-import ./helpers { chosen_bay, next_pause, slide_to, start_override, text_of, time_shown }
+import ./control/overrides { Override }
+import ./saved { Saved }
+import ./world/greenhouse { Event }
+import ./helpers {
+  Store, chosen_bay, next_pause, saved_changes, slide_to, start_override, store_altered, text_of,
+  time_shown,
+}
 
 with test_tabs
 
@@ -216,6 +223,48 @@ test "a damaged save opens a fresh week, with a message that stays" {
   expect tab.is_visible("Free vent") and not tab.is_visible(refusal)
 }
 
+test "a change that can't be read is reported at once, and the others are kept" {
+  tab = open_tab("/")
+  partial = "Some of your saved changes couldn't be read, so this week is without them."
+  tab.click("Jam vent")
+  tab.store_file("greenhouse-actions/damaged", "nonsense".bytes)
+  expect tab.is_visible(partial)
+  tab.reload()
+  expect tab.is_visible("Free vent") and tab.is_visible(partial)
+  tab.click("Freeze sensor A")
+  tab.reload()
+  expect tab.is_visible("Free vent") and tab.count(css(".toast")) == 0
+}
+
+test "an old save's changes come before new ones, and can be dropped as they can" {
+  (tab, other) = (open_tab("/"), open_tab("/"))
+  jam = Event { minute: 660, crop: :tomatoes, change: :jam }
+  tab.store(:local, "greenhouse", json.encode(Saved {
+    actions: [jam, Event { ..heating, minute: 700 }],
+  }))
+
+  tab.click("Free vent")
+  tab.click("Drop and continue")
+  expect other.is_visible("Jam vent")
+  expect saved_changes(720) == [
+    "Mon 11:00 Tomatoes: The vent motor jammed.",
+    "Mon 11:00 Tomatoes: The vent motor was serviced.",
+  ]
+  other.click("Start over")
+  other.click("Start fresh")
+  expect saved_changes(720).is_empty()
+}
+
+test "a change that can't be saved is reported, and outlasts another tab's" {
+  (tab, other) = (open_tab("/"), open_tab("/"))
+  tab.set_storage_full(true)
+  tab.click("Jam vent")
+  expect tab.has_text(css("body"), "Your changes couldn't be saved")
+  tab.set_storage_full(false)
+  other.click("Freeze sensor A")
+  expect tab.is_visible("Free vent") and tab.is_visible("Repair sensor A")
+}
+
 test "a first visit has no message, and nor has a sound save, even with a damaged bookmark" {
   tab = open_tab("/")
   expect tab.count(css(".toast")) == 0
@@ -225,25 +274,25 @@ test "a first visit has no message, and nor has a sound save, even with a damage
   expect tab.is_visible("Free vent") and tab.count(css(".toast")) == 0
 }
 
+const heating = Event {
+  minute: 660,
+  crop: :tomatoes,
+  change: :override(:heat, Override { level: 35, until: 720 }),
+}
+
 test "a saved override whose level is out of range isn't run" {
-  tab = open_tab("/")
-  start_override(tab, "heat", 35, 60)
-  saved = tab.stored(:local, "greenhouse") else panic("nothing was saved")
+  (tab, store) = (open_tab("/"), each(Store.slot, :records))
   for (level, shown) in [("100", "100%"), ("101", "Off"), ("-1", "Off")] {
-    tab.store(:local, "greenhouse", saved.replace("35", level))
-    tab.reload()
+    store_altered(tab, store, heating, "35", level)
     expect text_of(tab, ".device-heat .level") == shown
     expect tab.is_visible(refusal) == (shown == "Off")
   }
 }
 
 test "a saved override that would end after the week isn't run" {
-  tab = open_tab("/")
-  start_override(tab, "heat", 35, 60)
-  saved = tab.stored(:local, "greenhouse") else panic("nothing was saved")
+  (tab, store) = (open_tab("/"), each(Store.slot, :records))
   for (until, shown) in [("10079", "35%"), ("10080", "Off"), ("10800", "Off")] {
-    tab.store(:local, "greenhouse", saved.replace("720", until))
-    tab.reload()
+    store_altered(tab, store, heating, "720", until)
     expect text_of(tab, ".device-heat .level") == shown
     expect tab.is_visible(refusal) == (shown == "Off")
   }
@@ -295,14 +344,14 @@ test "whatever two tabs do, a change is lost only when the grower agrees to drop
     match TabStep.all[rng.below(TabStep.all.size)] {
       :change => {
         now = tab.value("Time in the week").to_int() else panic("the slider has no minute")
-        saved = tab.stored(:local, "greenhouse")
         start_override(tab, "shade", 5 * i, 1)
         later = kept.count(((minute, _)) => minute > now)
         expect tab.is_visible("Drop and continue") == (later > 0)
         if later > 0 {
           expect tab.is_visible("Drop {later.with_noun("later change", "later changes")}?")
           tab.click("Keep this week")
-          expect tab.stored(:local, "greenhouse") == saved
+          expect saved_changes(clock.hour).map(change => Text(change.cut_text(": ").1 else ""))
+            == kept.map(change => change.1)
           start_override(tab, "shade", 5 * i, 1)
           tab.click("Drop and continue")
         }

@@ -1,4 +1,5 @@
 // The page's state, and all the ways to change it.
+import page
 import storage
 import widgets/dialog
 import widgets/toasts
@@ -8,7 +9,7 @@ import ./clock { Minute }
 import ./control/crops { Crop }
 import ./control/equipment { Device }
 import ./experiments { Experiment }
-import ./saved { Bookmark, Saved, opening_minute }
+import ./saved { Bookmark, Saved, SavedAction, opening_minute }
 import ./week { Ring, Week }
 import ./world/bay { Change }
 import ./world/greenhouse { Event }
@@ -21,12 +22,18 @@ pub table Speed | label: Str | minutes_a_tick: Int {
   fast          | "4 h/s"    | 24
 }
 
-live slot = storage.slot("greenhouse", Saved {}, on.outside_change: follow_other_tab())
+live records = storage.records<SavedAction>("greenhouse-actions", on.outside_change: follow_save())
+live slot = storage.slot("greenhouse", Saved {}, on.outside_change: follow_save())
 
 live bookmark =
   storage.slot("greenhouse-bookmark", Bookmark { now: @slot.value.now, crop: @slot.value.crop })
 
-pub var week = Week(@bookmark.value.now, @slot.value.actions)
+// The slot's actions, as of when it could last be read.
+var older_actions: List<Event> = []
+
+// The records take a moment to read, and until then there's no week to show.
+pub var is_open = false
+pub var week = Week(0, [])
 pub var is_playing = false
 pub var speed = Speed.steady
 pub var crop = @bookmark.value.crop
@@ -56,29 +63,77 @@ task run_clock {
 }
 
 task save_bookmark {
+  run while @is_open
   restart on @week.now, @crop
 
   @bookmark.set(Bookmark { now: @week.now, crop: @crop })
 }
 
-// This looks only as the page opens, since a save that's damaged later leaves the week as it is.
-task report_unreadable_save {
-  if @slot.is_unreadable {
-    toasts.show(
-      "Your saved week couldn't be read, so this is a fresh one, without your changes.",
-      kind: :warning,
-      duration: 0s,
-    )
-  }
+task open_week {
+  await until not @records.is_loading
+  follow_save()
+  @week.go_to(@bookmark.value.now)
+  @is_open = true
+
+  // This looks only as the page opens, since a slot that's damaged later leaves the week as it is.
+  if @slot.is_unreadable and @records.unreadable.is_empty() { report_unreadable_save() }
 }
 
-fn save_actions() { @slot.set(Saved { ..@slot.value, actions: @week.actions }) }
+task watch_for_unreadable_records {
+  run while @is_open and (@records.is_unavailable or not @records.unreadable.is_empty())
 
-// A tab that kept its own actions would erase the other's at its next change.
-fn follow_other_tab() {
-  if @slot.found is some(found) and found.actions != @week.actions {
-    @week = Week(@week.now, found.actions)
+  report_unreadable_save()
+}
+
+fn report_unreadable_save() {
+  text = if @week.actions.is_empty() {
+    "Your saved week couldn't be read, so this is a fresh one, without your changes."
+  } else {
+    "Some of your saved changes couldn't be read, so this week is without them."
   }
+
+  toasts.show(text, kind: :warning, duration: 0s)
+}
+
+fn follow_save() {
+  if @slot.found is some(found) { @older_actions = found.actions }
+  actions = @older_actions + saved.in_order(@records.all)
+  if actions != @week.actions { @week = Week(@week.now, actions) }
+}
+
+// A busy tab hears of the others' actions late. So it saves just what it has added and dropped, and
+// never its whole week.
+fn save(added: [Event], dropped: [Event]) {
+  // The grower has been told of what couldn't be read.
+  for key in copy @records.unreadable { @records.remove(key) }
+  if @slot.is_unreadable { @slot.set(Saved { actions: @older_actions }) }
+
+  gone = Set.of(dropped)
+  for key, record in copy @records.all {
+    if gone.has(record.action) { @records.remove(key) }
+  }
+
+  if @older_actions.any(action => gone.has(action)) {
+    @slot.change(it => it.actions.retain(action => not gone.has(action)))
+  }
+
+  for action in added {
+    order = saved.next_order(@records.all, Clock.now())
+    @records.set(page.uuid(), SavedAction { order, action })
+  }
+
+  follow_save()
+}
+
+fn make_change(crop: Crop, change: Change) {
+  dropped: List<Event> = if change is :alarms(_) { [] } else { @week.actions_ahead() }
+  @week.act(crop, change)
+  save([Event { minute: @week.now, crop, change }], dropped)
+}
+
+fn replace_week(now: Minute, actions: [Event]) {
+  replaced = replace(edit @week, Week(now, actions))
+  save(actions, replaced.actions)
 }
 
 pub fn go_to(minute: Int) {
@@ -119,8 +174,7 @@ pub action act(change: Change) {
   }
 
   dropped = @week.actions_ahead().size
-  @week.act(@crop, change)
-  save_actions()
+  make_change(@crop, change)
   if dropped > 0 {
     toasts.show("The week takes a new course from here, without your {later_changes(dropped)}.")
   }
@@ -142,14 +196,10 @@ fn later_changes(count: Int) -> Text { count.with_noun("later change", "later ch
 
 // A change to the alarms drops no later one, so there's nothing to ask.
 pub fn acknowledge(ringing: Alarm) {
-  @week.act(ringing.crop, :alarms(:acknowledge(ringing.trouble, ringing.raised)))
-  save_actions()
+  make_change(ringing.crop, :alarms(:acknowledge(ringing.trouble, ringing.raised)))
 }
 
-pub fn set_limits(chosen: Limits) {
-  @week.act(@crop, :alarms(:set_limits(chosen)))
-  save_actions()
-}
+pub fn set_limits(chosen: Limits) { make_change(@crop, :alarms(:set_limits(chosen))) }
 
 pub fn open_limits() { @is_setting_limits = true }
 pub fn close_limits() { @is_setting_limits = false }
@@ -160,8 +210,7 @@ pub action start_over() {
   skip if running
 
   if await may_discard_changes() {
-    @week = Week(opening_minute, [])
-    save_actions()
+    replace_week(opening_minute, [])
     @is_playing = false
   }
 }
@@ -170,8 +219,7 @@ pub action run(experiment: Experiment) {
   skip if running
 
   if not await may_discard_changes() { return }
-  @week = Week(experiment.minute, experiment.actions())
-  save_actions()
+  replace_week(experiment.minute, experiment.actions())
   @crop = experiment.crop
 
   // An experiment with no changes is a challenge, and waits for the grower's move.
@@ -181,15 +229,20 @@ pub action run(experiment: Experiment) {
 
 // An experiment's own changes are a click away, so they aren't worth asking about.
 fn may_discard_changes() -> Bool {
-  actions = copy @week.actions
-  if actions.is_empty() or experiments.all.any(experiment => experiment.actions() == actions) {
-    return true
-  }
+  loop {
+    actions = copy @week.actions
+    if actions.is_empty() or experiments.all.any(experiment => experiment.actions() == actions) {
+      return true
+    }
 
-  await dialog.confirm(
-    "Start a fresh week?",
-    detail: "Your changes to this one will be lost.",
-    accept: "Start fresh",
-    decline: "Keep this week",
-  )
+    is_accepted = await dialog.confirm(
+      "Start a fresh week?",
+      detail: "Your changes to this one will be lost.",
+      accept: "Start fresh",
+      decline: "Keep this week",
+    )
+
+    // Another tab may have made a change meanwhile, which the answer wasn't about.
+    if not is_accepted or @week.actions == actions { return is_accepted }
+  }
 }

@@ -1,10 +1,13 @@
 // Helpers that several files of tests share.
-import test_tabs { BrowserTab, becomes_true, css }
+import json
+import test_tabs { BrowserTab, becomes_true, css, open_tab, role }
 import ./alarms/alarm { Trouble }
 import ./alarms/limits { Limits }
-import ./clock { Day }
+import ./clock { Day, Minute }
 import ./control/crops { Crop }
+import ./saved { Saved, SavedAction }
 import ./week { Week }
+import ./world/greenhouse { Event }
 
 pub fn text_of(tab: BrowserTab, selector: Str) -> Text { tab.texts(css(selector)).join(" | ") }
 
@@ -34,6 +37,42 @@ pub fn enter_limits(tab: BrowserTab, low: Str, high: Str) {
   tab.type("Low limit (°C)", low)
   tab.type("High limit (°C)", high)
   tab.press("enter")
+}
+
+// The grower's changes that a new visit finds, up to this minute and oldest first.
+pub fn saved_changes(until: Minute) -> List<Text> {
+  tab = open_tab("/")
+  bookmark = tab.value("Time in the week")
+  tab.type("Time in the week", "{until}")
+  tab.click("Filter by Kind")
+  tab.click(role(:checkbox, "You"))
+  rows = tab.texts(css(".journal td"))
+    .chunks(4)
+    .filter(cells => cells.size == 4)
+    .map(cells => "{cells[0]} {cells[1]}: {cells[3]}")
+  tab.type("Time in the week", bookmark)
+  tab.close()
+  rows.reversed()
+}
+
+// Older versions of the page saved in the slot.
+pub type Store = slot | records
+
+// Saves an action with a part of its text replaced, and reloads.
+pub fn store_altered(tab: BrowserTab, store: Store, action: Event, part: Str, replacement: Str) {
+  match store {
+    :slot => tab.store(
+      :local,
+      "greenhouse",
+      json.encode(Saved { actions: [action] }).replace(part, replacement),
+    )
+    :records => {
+      text = json.encode(SavedAction { order: 1, action }).replace(part, replacement)
+      tab.store_file("greenhouse-actions/altered", text.bytes)
+    }
+  }
+
+  tab.reload()
 }
 
 pub fn set_limits(edit week: Week, crop: Crop, low: Int, high: Int) {

@@ -1,5 +1,9 @@
 import test_tabs { BrowserTab, css, open_tab, wait }
-import ../helpers { enter_limits, slide_to, text_of, time_shown }
+import ../clock
+import ../world/greenhouse { Event }
+import ../helpers {
+  Store, enter_limits, saved_changes, slide_to, store_altered, text_of, time_shown,
+}
 
 with test_tabs
 
@@ -21,7 +25,7 @@ test "limits are refused with the reason, unless they're whole, in range and 5 a
     enter_limits(tab, low, high)
     expect text_of(tab, ".outcome") == why and tab.is_disabled("Set limits")
     tab.click("Close")
-    expect tab.stored(:local, "greenhouse") is none and shows_limits(tab, "14", "29")
+    expect saved_changes(clock.at(:monday, 11)).is_empty() and shows_limits(tab, "14", "29")
   }
 
   for (low, high) in [("20", "25"), ("0", "45")] {
@@ -48,11 +52,17 @@ test "the clock waits for the form, and its limits are one bay's, in every tab, 
 
 test "saved limits that the form would refuse aren't used" {
   tab = open_tab("/")
-  enter_limits(tab, "20", "33")
-  saved = tab.stored(:local, "greenhouse") else panic("nothing was saved")
+  store = each(Store.slot, :records)
+  action = Event {
+    minute: 660,
+    crop: :tomatoes,
+    change: :alarms(:set_limits(Limits { low: 20, high: 33 })),
+  }
+
+  store_altered(tab, store, action, "33", "25")
+  expect shows_limits(tab, "20", "25")
   for high in ["24", "46"] {
-    tab.store(:local, "greenhouse", saved.replace("33", high))
-    tab.reload()
+    store_altered(tab, store, action, "33", high)
     expect shows_limits(tab, "14", "29") and tab.has_text(css(".toast"), "couldn't be read")
   }
 }
