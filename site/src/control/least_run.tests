@@ -233,3 +233,15 @@ test "the controller agrees with a plain reading of the rules" (spells: List<(Ai
     expect decision.wanted == PerDevice { ..usual, mist: expected }
   }
 }
+
+fn saturday(hours: Int, minutes: Int) -> Minute { at(:saturday, hours, minutes: minutes) }
+
+fn splitting_vote(until: Minute) -> Week {
+  Week(until, [Event { minute: at(:monday, 11), crop: :lettuce, change: :freeze(:c) }])
+}
+
+test "a vote that keeps splitting leaves the mist off until its all clear" {
+  week = splitting_vote(saturday(19, 55))
+  expect mist(week, :lettuce, saturday(16, 14), week.now - 1) == "16:14 0%"
+  expect [saturday(16, 13), week.now].all(minute => week.at(minute).bay(:lettuce).running.mist > 0)
+}
