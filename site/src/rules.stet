@@ -192,6 +192,31 @@ spec fn minutes_misting(week: Week, crop: Crop, minute: Int) -> Int {
   minutes_misting(week, crop, minute - 1) + 1
 }
 
+// The controller never chooses mist while the bay's alarm for guessing stands, ringing or not.
+pub proof fn no_mist_under_the_guessing_alarm(week: Week, crop: Crop, minute: Minute) {
+  spec bay = bay_at(week, crop, minute)
+
+  require minute <= week.now and week.board_at(minute).alarm(crop, :guessing) is not none
+
+  claim chosen_at(week, crop, minute).mist.level == 0
+  claim if bay.override_of(:mist) is none { bay.running.mist == 0 }
+
+  alarm_rules.guessing_alarm_is_the_alert(week, crop, minute)
+  free_device_obeys(week, crop, :mist, minute)
+}
+
+// However the vote comes and goes, it can't work the pump in bursts. If the controller stops the
+// mist within 15 minutes, and not for a flag, then it leaves it off for the next 30.
+pub proof fn pump_rests_after_a_short_run(week: Week, crop: Crop, stop: Minute, minute: Minute) {
+  require stop <= minute <= min(stop + 30, week.now) and not bay_at(week, crop, stop).is_flagged()
+  require 0 < minutes_misting(week, crop, stop - 1) < 15 and minutes_misting(week, crop, stop) == 0
+
+  claim chosen_at(week, crop, minute).mist.level == 0
+
+  mist_runs_for_a_quarter_of_an_hour(week, crop, stop)
+  guess_alert_stands_for_half_an_hour(week, crop, minute)
+}
+
 // Mist that the controller started doesn't stop within 15 minutes, unless there's a guess or a
 // flag, or the grower has overridden it.
 pub proof fn mist_runs_for_a_quarter_of_an_hour(week: Week, crop: Crop, minute: Minute) {

@@ -64,6 +64,8 @@ pub type Decision {
   claim if @situation.is_split or @situation.has_stuck_pair {
     @wanted.mist.level == 0 and @guess_alert != :clear
   }
+  // Nor does it until that alert's all clear.
+  claim if @guess_alert != :clear { @wanted.mist.level == 0 }
   // Mist is off in a flagged bay, and so is off whenever the leaves seem to be near the dew point.
   claim if @situation.dew.risk == :flagged { @orders.mist.level == 0 }
   claim if @situation.dew.leaf - @situation.dew.dew_point <= 1.0 { @orders.mist.level == 0 }
