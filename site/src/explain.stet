@@ -54,6 +54,7 @@ fn jammed_vent(bay: Bay) -> Text {
       | :near_dew
       | :split_vote
       | :stuck_sensors
+      | :waiting(_)
       | :finishing(_)
       | :dew_lock => panic("a vent has another device's reason")
   }
@@ -80,6 +81,7 @@ fn because(situation: Situation, device: Device, reason: Reason) -> Text {
     :near_dew => "Leaves are {leaves}, which is too close to add water."
     :split_vote => "The sensors don't agree, and it won't add water on a guess."
     :stuck_sensors => "Sensors that it goes by seem stuck, and it won't add water on a guess."
+    :waiting(until) => "It would mist, but it's waiting until {clock.end_stamp(until)}, for the all clear after its last guess. Short bursts wear out the pump."
     :finishing(until) => "It's finishing its least run, which ends at {clock.end_stamp(until)}. Runs under {clock.duration_text(least_minutes)} wear out the pump."
     :overridden(until) => "You set this until {clock.stamp(until)}."
     :wind_lock =>

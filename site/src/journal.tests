@@ -34,11 +34,17 @@ test "a repair stops the guessing at once, and only the all clear waits" {
     == [("Mon 14:55", :cucumbers, :alert), ("Mon 18:30", :cucumbers, :clear)]
 }
 
-test "the mist doesn't wait for the all clear" {
-  var week = fool_the_vote(at(:monday, 15))
+test "the mist waits for the all clear, whether or not the alarm was acknowledged" {
+  var week = fool_the_vote(at(:monday, 15, 30))
+  if each(false, true) { acknowledge(edit week, :cucumbers, :guessing) }
   week.act(:cucumbers, :repair(:a))
-  bay = week.at(week.now).bay(:cucumbers)
-  expect bay.has_guess_alert() and bay.running.mist > 0
+  week.act(:cucumbers, :repair(:b))
+  week.go_to(at(:monday, 16))
+  for minute in at(:monday, 15, 30)..=week.now {
+    bay = week.at(minute).bay(:cucumbers)
+    expect bay.has_guess_alert() == (minute < week.now)
+    expect (bay.running.mist > 0) == (minute == week.now)
+  }
 }
 
 test "a minute's break in the guessing brings neither an all clear nor a second alert" {
@@ -171,13 +177,14 @@ test "however sensors are broken and mended, each spell of guessing has one aler
   for minute in 0..=week.now {
     expect is_guessing(week, crop, minute) == should_guess(week, crop, minute)
     if is_guessing(week, crop, minute) {
-      expect week.at(minute).bay(crop).running.mist == 0
       if all_clear_due is none { expected.push((clock.stamp(minute), crop, :alert)) }
       all_clear_due = minute + 1 + 30
     } else if all_clear_due == minute {
       expected.push((clock.stamp(minute), crop, :clear))
       all_clear_due = none
     }
+
+    expect all_clear_due is none or week.at(minute).bay(crop).running.mist == 0
   }
 
   expect guess_entries(week).filter(entry => entry.1 == crop) == expected

@@ -205,6 +205,18 @@ pub proof fn no_mist_under_the_guessing_alarm(week: Week, crop: Crop, minute: Mi
   free_device_obeys(week, crop, :mist, minute)
 }
 
+// Mist that's waiting gives the minute of the all clear, which is the 31st after the last guess.
+pub proof fn wait_gives_its_end(week: Week, crop: Crop, minute: Minute, until: Int) {
+  require minute <= week.now and chosen_at(week, crop, minute).mist.reason == :waiting(until)
+
+  claim minute < until <= minute + 30 and guesses_at(week, crop, until - 31)
+  claim every later in until - 30..=minute { not guesses_at(week, crop, later) }
+
+  memory_is_the_bays_own(week, crop, minute)
+  wait_is_true(week, crop, minute, minute + 31 - until)
+  wait_is_true(week, crop, minute, minute + 30 - until)
+}
+
 // However the vote comes and goes, it can't work the pump in bursts. If the controller stops the
 // mist within 15 minutes, and not for a flag, then it leaves it off for the next 30.
 pub proof fn pump_rests_after_a_short_run(week: Week, crop: Crop, stop: Minute, minute: Minute) {
@@ -233,12 +245,18 @@ pub proof fn mist_runs_for_a_quarter_of_an_hour(week: Week, crop: Crop, minute: 
   least_run_is_true(week, crop, minute - 1)
 }
 
-// The mist is the plan's, to which mist that was finishing is off. The one exception is a run that
-// the plan would stop within 15 minutes, which is finished gently, and says when it ends.
+// The mist is the plan's, to which mist that was finishing or waiting is off. But a run that the
+// plan would stop within 15 minutes is finished gently, and one that it would start after a guess
+// waits for the all clear. Each says when that ends.
 pub proof fn only_a_short_run_is_finished(week: Week, crop: Crop, minute: Minute) {
   spec bay = bay_at(week, crop, minute)
   spec earlier = chosen_at(week, crop, minute - 1)
-  spec judged = if earlier.mist.reason is :finishing(_) { Choice {} } else { earlier.mist }
+  spec judged = if earlier.mist.reason is :finishing(_) | :waiting(_) {
+    Choice {}
+  } else {
+    earlier.mist
+  }
+
   spec so_far = minutes_misting(week, crop, minute - 1)
   spec mist = chosen_at(week, crop, minute).mist
 
@@ -251,6 +269,8 @@ pub proof fn only_a_short_run_is_finished(week: Week, crop: Crop, minute: Minute
       mist.level == min(20, earlier.mist.level)
         and mist.reason is :finishing(until)
         and until == minute - so_far + 15
+    } else if usual.mist.level > 0 and bay.has_guess_alert() {
+      mist.level == 0 and mist.reason is :waiting(_)
     } else {
       mist == usual.mist
     }

@@ -75,6 +75,7 @@ pub type Decision {
 pub fn decide(inputs: Inputs, memory: Memory) -> Decision {
   spec watch = result.situation.dew
   spec planned = plan.make(result.situation, memory.wanted)
+  spec usual = result.guess_alert.mist(inputs.minute, planned.mist)
 
   claim result.inputs == inputs
 
@@ -84,10 +85,12 @@ pub fn decide(inputs: Inputs, memory: Memory) -> Decision {
   claim result.stillness == memory.stillness.next(inputs.readings, result.vote)
   claim watch
     == dew.watch(memory.risk, memory.leaf, result.situation.air, inputs.outdoors, memory.shade)
-  claim result.least_run == memory.least_run.next(inputs.minute, planned.mist, memory.wanted.mist)
+  claim result.least_run == memory.least_run.next(inputs.minute, usual, memory.wanted.mist)
   claim result.wanted == PerDevice {
     ..planned,
-    mist: result.least_run.mist(inputs.minute, planned.mist, memory.wanted.mist, result.situation),
+    mist: result.least_run.mist(
+      inputs.minute, usual, memory.wanted.mist, result.situation, result.guess_alert,
+    ),
   }
 
   claim result.guess_alert == memory.guess_alert.next(result.situation.is_guessing())
@@ -117,9 +120,11 @@ pub fn decide(inputs: Inputs, memory: Memory) -> Decision {
     outdoors: inputs.outdoors,
   }
 
+  alert = memory.guess_alert.next(situation.is_guessing())
   var wanted = plan.make(situation, memory.wanted)
+  wanted.mist = alert.mist(inputs.minute, wanted.mist)
   run = memory.least_run.next(inputs.minute, wanted.mist, memory.wanted.mist)
-  wanted.mist = run.mist(inputs.minute, wanted.mist, memory.wanted.mist, situation)
+  wanted.mist = run.mist(inputs.minute, wanted.mist, memory.wanted.mist, situation, alert)
 
   var orders = PerDevice {
     heat: inputs.override_or(:heat, wanted.heat),
@@ -130,7 +135,6 @@ pub fn decide(inputs: Inputs, memory: Memory) -> Decision {
 
   if inputs.outdoors.is_high_wind() { orders.vents = Choice { level: 0, reason: :wind_lock } }
   if situation.dew.risk == :flagged { orders.mist = Choice { level: 0, reason: :dew_lock } }
-  alert = memory.guess_alert.next(situation.is_guessing())
   Decision {
     inputs,
     vote,

@@ -195,8 +195,15 @@ test "a run that's taken back as its 15 minutes end gets no more, but the next n
 
 test "a guess or a flag ends a run for good, even a guess while dew is near" {
   ending = each(Air.split, :split_damp, :wet)
-  expect levels([(:hot, 1), (:mild, 1), (ending, 1), (:mild, 2), (:hot, 1), (:mild, 15)])
-    == [(100, 1), (20, 1), (0, 3), (100, 1), (20, 14), (0, 1)]
+  rest = if ending == :wet { 2 } else { 30 }
+  expect levels([(:hot, 1), (:mild, 1), (ending, 1), (:mild, rest), (:hot, 1), (:mild, 15)])
+    == [(100, 1), (20, 1), (0, 1 + rest), (100, 1), (20, 14), (0, 1)]
+}
+
+test "at the all clear, the mist is judged as off, and a run that starts then is a whole one" {
+  expect levels([(:hot, 1), (:split, 1), (:hot, 30), (:warm, 1)]) == [(100, 1), (0, 32)]
+  expect levels([(:hot, 1), (:split, 1), (:hot, 31), (:mild, 15)])
+    == [(100, 1), (0, 31), (100, 1), (20, 14), (0, 1)]
 }
 
 test "sensors that come to seem stuck end a run too" {
@@ -212,12 +219,16 @@ test "sensors that come to seem stuck end a run too" {
 }
 
 test "the controller agrees with a plain reading of the rules" (spells: List<(Air, Length)>) {
-  var usual: plan.Plan = equipment.for_all(Choice {}), chosen = 0, minutes_on = 0
+  var usual: plan.Plan = equipment.for_all(Choice {}), chosen = 0, minutes_on = 0, all_clear = 0
   for decision in decisions(spells.map(((air, length)) => (air, Int(length)))) {
     situation = decision.situation
 
     // These are the rules as they were, to which mist that's only finishing is off.
     usual = plan.make(situation, usual)
+    if situation.is_split or situation.has_stuck_pair { all_clear = decision.inputs.minute + 31 }
+    is_waiting = usual.mist.level > 0 and decision.inputs.minute < all_clear
+    if is_waiting { usual.mist = Choice {} }
+
     is_safe = not (situation.is_split or situation.has_stuck_pair or situation.dew.risk == :flagged)
     is_finishing = usual.mist.level == 0 and 0 < minutes_on < 15 and is_safe
     chosen = if is_finishing { min(20, chosen) } else { usual.mist.level }
@@ -226,6 +237,8 @@ test "the controller agrees with a plain reading of the rules" (spells: List<(Ai
     end = decision.inputs.minute + 16 - minutes_on
     expected = if is_finishing {
       Choice { level: chosen, reason: :finishing(end) }
+    } else if is_waiting {
+      Choice { reason: :waiting(all_clear) }
     } else {
       usual.mist
     }
@@ -244,4 +257,13 @@ test "a vote that keeps splitting leaves the mist off until its all clear" {
   week = splitting_vote(saturday(19, 55))
   expect mist(week, :lettuce, saturday(16, 14), week.now - 1) == "16:14 0%"
   expect [saturday(16, 13), week.now].all(minute => week.at(minute).bay(:lettuce).running.mist > 0)
+  expect explain.choice(week.at(saturday(16, 15)).bay(:lettuce), :mist)
+    == "It would mist, but it's waiting until Sat 16:45, for the all clear after its last guess. Short bursts wear out the pump."
+}
+
+test "an override can still mist during the wait" {
+  var week = splitting_vote(saturday(16, 20))
+  week.act(:lettuce, :override(:mist, Override { level: 100, until: saturday(16, 25) }))
+  week.go_to(saturday(16, 44))
+  expect mist(week, :lettuce, saturday(16, 14), week.now) == "16:14 0%, 16:20 100%, 16:25 0%"
 }

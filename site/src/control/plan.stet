@@ -19,6 +19,7 @@ pub type Reason =
   | near_dew
   | split_vote
   | stuck_sensors
+  | waiting(until: Int)
   | finishing(until: Int)
   | overridden(until: Minute)
   | wind_lock

@@ -64,3 +64,17 @@ test "two readings that haven't moved for an hour stop the mist, but not the vot
   start_override(tab, "mist", 50, 30)
   expect text_of(tab, ".device-mist .level") == "50%"
 }
+
+test "after a repair, the mist says when its wait will end, and starts then" {
+  tab = open_tab("/")
+  tab.click("Fool the vote")
+  tab.click("Pause")
+  slide_to(tab, :monday, 15, 30)
+  tab.click("Repair sensor A")
+  tab.click("Repair sensor B")
+  slide_to(tab, :monday, 15, 59)
+  expect text_of(tab, ".device-mist .level, .device-mist .why")
+    .starts_with("Off | It would mist, but it's waiting until Mon 16:00,")
+  tab.click("+1 min")
+  expect text_of(tab, ".device-mist .why").contains("so it's misting")
+}
