@@ -1,4 +1,4 @@
-import test_tabs { BrowserTab, css, open_tab, wait }
+import test_tabs { BoundingBox, BrowserTab, css, open_tab, wait }
 import ../helpers { chosen_bay, next_pause, slide_to, text_of, time_shown }
 
 with test_tabs
@@ -124,4 +124,31 @@ test "on a phone, the banner stays in sight at the foot of the page, and leads t
   wait(1s)
   expect tab.bounding_box(css(".banner")).y < tab.bounding_box(css(".alarm")).y < 500.0
   expect not tab.overflows_horizontally(css("html"))
+}
+
+fn is_on_screen(box: BoundingBox, height: Int) -> Bool {
+  box.y >= -0.5 and box.y + box.height <= F64(height) + 0.5
+}
+
+test "on a short screen, the banner is in sight when Play turns to its bay, and leads to the alarm" {
+  set_time_limit(120s)
+  (width, height) = each((740, 340), (568, 320), (1366, 560))
+  tab = open_tab("/")
+  tab.resize(width, height)
+  slide_to(tab, :thursday, 12, 30)
+  tab.click("Play")
+  tab.hover("Jam vent")
+  tab.scroll_by("Jam vent", 0.0, 100.0)
+  expect next_pause(tab) == "Thursday 13:11, Lettuce"
+  banner = tab.bounding_box(css(".banner"))
+  expect is_on_screen(banner, height) and banner.height <= F64(height) / 4.0
+  expect text_of(tab, ".banner p") == "1 alarm is ringing. Lettuce: too hot."
+  expect not is_on_screen(tab.bounding_box(css(".clock")), height)
+
+  tab.click("Show alarms")
+  wait(1s)
+  row = tab.bounding_box(css(".alarm"))
+  expect is_on_screen(row, height) and not row.overlaps(tab.bounding_box(css(".banner")))
+  tab.click("Acknowledge Lettuce: too hot")
+  expect text_of(tab, ".banner p") == "" and tab.bounding_box(css(".banner")).height <= 1.0
 }
