@@ -1,5 +1,5 @@
 import test_tabs { BoundingBox, BrowserTab, css, open_tab, wait }
-import ../helpers { chosen_bay, next_pause, slide_to, text_of, time_shown }
+import ../helpers { chosen_bay, enter_limits, next_pause, slide_to, text_of, time_shown }
 
 with test_tabs
 
@@ -151,4 +151,68 @@ test "on a short screen, the banner is in sight when Play turns to its bay, and 
   expect is_on_screen(row, height) and not row.overlaps(tab.bounding_box(css(".banner")))
   tab.click("Acknowledge Lettuce: too hot")
   expect text_of(tab, ".banner p") == "" and tab.bounding_box(css(".banner")).height <= 1.0
+}
+
+// The least screen, those on either side of the height at which the header sticks, and others.
+const screens = [
+  (568, 320), (740, 340), (1366, 575), (568, 576), (700, 576), (360, 740), (1366, 768),
+]
+
+fn expect_banner_and_focus_in_sight(tab: BrowserTab, height: Int) {
+  banner = tab.bounding_box(css(".banner"))
+  expect is_on_screen(banner, height) and banner.height <= F64(height) / 4.0
+  controls = css(":is(button, input, select):focus:not(.banner *), dialog")
+  if tab.count(controls) == 0 { return }
+  for control in tab.bounding_boxes(controls) {
+    expect is_on_screen(control, height) and not control.overlaps(banner)
+  }
+}
+
+test "on any screen, many alarms' banner is in sight and clear of the focus, wherever that goes" {
+  set_time_limit(240s)
+  (width, height) = screens[each(0..screens.size)]
+  tab = open_tab("/")
+  tab.resize(width, height)
+  for bay in [".tab-seedlings", ".tab-cucumbers", ".tab-lettuce"] {
+    tab.click(css(bay))
+    enter_limits(tab, "40", "45")
+  }
+
+  tab.click("+1 h")
+  expect text_of(tab, ".banner b") == "4 alarms are ringing."
+  for key in ["tab", "shift+tab"] {
+    for _ in 0..42 {
+      tab.press(key)
+      expect_banner_and_focus_in_sight(tab, height)
+    }
+  }
+
+  for form in ["Override heat", "Change limits"] {
+    tab.click(form)
+    wait(1s)
+    expect_banner_and_focus_in_sight(tab, height)
+    tab.press("escape")
+  }
+}
+
+test "on any screen, a banner that appears doesn't cover a control that has the focus" {
+  set_time_limit(240s)
+  (width, height) = screens[each(0..screens.size)]
+  tab = open_tab("/")
+  tab.resize(width, height)
+  tab.type("Speed", "10 min/s")
+  tab.click("Play")
+  tab.focus("Jam vent")
+
+  // This puts it just where the banner will be.
+  tab.scroll_by("Jam vent", 0.0, 100.0)
+  header = tab.bounding_box(css(".timeline"))
+  top = max(0.0, header.y + header.height + 12.0)
+  tab.scroll_by("Jam vent", 0.0, tab.bounding_box("Jam vent").y - top - 2.0)
+  expect tab.bounding_box("Jam vent").y.is_near(top + 2.0, 1.0) and text_of(tab, ".banner p") == ""
+
+  expect next_pause(tab) == "Monday 11:33, Tomatoes"
+  wait(1s)
+  expect tab.is_focused("Jam vent")
+  expect_banner_and_focus_in_sight(tab, height)
 }
