@@ -17,10 +17,20 @@ html, body { background: var(--page); }
 .top { display: grid; gap: 0.6rem; padding: 0.75rem 0; background: var(--page); }
 
 @media (height >= 36rem) {
-  html { scroll-padding-top: 11rem; }
-  html:has(.banner p) { scroll-padding-top: 15rem; }
+  html { scroll-padding-top: 11rem; --banner-end: 15rem; }
   .top { position: sticky; top: 0; z-index: 5; }
 }
+
+/* Only the alarm banner stays on a short screen, which it couldn't do from inside the header's box. */
+@media (height < 36rem) {
+  .top { display: contents; }
+  .top > :not(.sr-only) { margin-block: 0.75rem; }
+  html { --banner-end: 25vh; }
+}
+
+/* The focus and any dialog keep below a ringing alarm's banner. */
+html:has(.banner p) { scroll-padding-top: var(--banner-end); }
+html:has(.banner p) dialog { top: var(--banner-end); max-height: calc(100dvh - var(--banner-end) - 1rem); }
 
 /* On a phone the title scrolls away, and the clock stays. */
 @media (width < 40rem) {

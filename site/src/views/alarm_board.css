@@ -43,3 +43,8 @@ ol { margin: 0; padding: 0; list-style: none; }
 @media (width < 40rem) {
   .about b { width: 100%; }
 }
+
+/* The rest of the header scrolls away on a short screen. */
+@media (height < 36rem) {
+  .banner:not(.sr-only) { position: sticky; top: 0; z-index: 5; max-height: 25vh; overflow: hidden; }
+}

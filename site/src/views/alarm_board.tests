@@ -158,12 +158,12 @@ const screens = [
   (568, 320), (740, 340), (1366, 575), (568, 576), (700, 576), (360, 740), (1366, 768),
 ]
 
+// The banner comes last in the header, whose other controls are above it.
 fn expect_banner_and_focus_in_sight(tab: BrowserTab, height: Int) {
-  banner = tab.bounding_box(css(".banner"))
+  boxes = tab.bounding_boxes(css(".banner, :is(button, input, select):focus:not(.top *), dialog"))
+  banner = boxes[0]
   expect is_on_screen(banner, height) and banner.height <= F64(height) / 4.0
-  controls = css(":is(button, input, select):focus:not(.banner *), dialog")
-  if tab.count(controls) == 0 { return }
-  for control in tab.bounding_boxes(controls) {
+  for control in boxes[1..] {
     expect is_on_screen(control, height) and not control.overlaps(banner)
   }
 }
