@@ -29,11 +29,38 @@ async function timelineShows(window, places) {
   }, data, places.map(([stamp, down]) => [minuteOf(stamp) / minuteOf("Sun 23:59"), down]));
 }
 
+// The parts of the page that have no words, and show only by a background that differs from the page's.
+function paintedShapes(window) {
+  return window.run(() => {
+    const opaque = color => color.replace(/^rgba(.*),.*/, "rgb$1)");
+    const isPlain = color => color.endsWith(", 0)") && color.startsWith("rgba")
+      || opaque(color) === getComputedStyle(document.body).backgroundColor;
+    const names = new Set();
+    for (const element of document.querySelectorAll(".desk :not(button, input, select, svg, svg *)")) {
+      const words = [...element.childNodes].filter(child => !child.classList?.contains("sr-only"));
+      for (const part of ["", "::before", "::after"]) {
+        const style = getComputedStyle(element, part);
+        const isShape = part ? style.content === '""' : words.every(child => child.textContent === "");
+        const isPainted = style.backgroundImage.includes("gradient") || !isPlain(style.backgroundColor);
+        if (isShape && isPainted && element.checkVisibility()) names.add(`${element.className}${part}`);
+      }
+    }
+
+    return [...names].sort();
+  });
+}
+
 await withChromium(async newProfile => {
   const window = await (await newProfile()).open();
   await window.slideTo("Sat 18:27");
   for (const scheme of ["light", "dark"]) {
+    await setColors(window, scheme, "none");
+    const shapes = await paintedShapes(window);
+    assert(shapes.includes("mark"));
     await setColors(window, scheme, "active");
+    const kept = await paintedShapes(window);
+    assert.deepEqual(shapes.filter(shape => !kept.includes(shape)), []);
+
     const needle = [["Sat 18:27", 9], ["Sat 18:27", 32]];
     const marks = [["Mon 16:00", 4], ["Wed 09:00", 4], ["Thu 14:30", 4], ["Sat 14:30", 4]];
     const gaps = [["Mon 09:00", 4], ["Tue 12:00", 4], ["Fri 12:00", 4], ["Sat 21:00", 4], ["Sat 21:00", 32]];
