@@ -7,6 +7,9 @@
   border-radius: 8px;
   background: #b3201a;
   color: white;
+  /* Forced colors take away the red, and show this in its place. */
+  outline: 2px solid transparent;
+  outline-offset: -2px;
 }
 
 /* Sixteen alarms mustn't fill a phone's screen. */

@@ -28,6 +28,7 @@ figcaption b, .inspected { margin-right: auto; }
   border-radius: 2px;
   vertical-align: middle;
   background: var(--tone);
+  forced-color-adjust: none;
 }
 
 .key.truth::before { height: 6px; }

@@ -26,6 +26,7 @@ ul { margin: 0; padding: 0; list-style: none; }
   height: 2.7rem;
   border-radius: 50%;
   background: radial-gradient(closest-side, var(--card) 80%, transparent 84%), conic-gradient(var(--tone) var(--level), var(--border) 0);
+  forced-color-adjust: none;
 }
 .dial, .level { color: var(--muted-foreground); }
 .running .dial, .running .level { color: var(--tone); }

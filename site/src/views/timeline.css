@@ -76,3 +76,10 @@ input::-moz-range-thumb {
 @media (width < 52rem) {
   li { flex-direction: column; font-size: 0.72rem; line-height: 1.3; }
 }
+
+/* A high contrast theme would take these backgrounds away, so they use its colors instead. */
+@media (forced-colors: active) {
+  .gone, .mark, input { forced-color-adjust: none; }
+  .gone, input { --ring: Highlight; }
+  .mark { background: CanvasText; }
+}
