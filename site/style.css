@@ -13,6 +13,9 @@
 
 html, body { background: var(--page); }
 
+/* While the save is being read, this lets a reload scroll back to where the grower was. */
+.opening { height: 1000rem; }
+
 .desk { max-width: 92rem; margin: 0 auto; padding: 0 clamp(0.6rem, 2vw, 1.5rem) 2rem; }
 .top { display: grid; gap: 0.6rem; padding: 0.75rem 0; background: var(--page); }
 

@@ -99,4 +99,13 @@ async function noSaveUndoesAFreshStart(newProfile) {
   await profile.close();
 }
 
-await Promise.all([slowWindowKeepsBoth, noSaveErasesAnother, noSaveUndoesAFreshStart].map(withChromium));
+// The save is read just after the page loads, which mustn't lose the grower's place on it.
+async function reloadKeepsItsPlace(newProfile) {
+  const window = await (await newProfile()).open();
+  await window.run(() => scrollTo(0, 400));
+  await window.run(() => { document.querySelector(".clock").remove(); location.reload(); });
+  const read = () => window.run(() => document.querySelector(".clock") && scrollY).catch(() => "loading");
+  assert.equal(await settled(read, 400), 400);
+}
+
+await Promise.all([reloadKeepsItsPlace, slowWindowKeepsBoth, noSaveErasesAnother, noSaveUndoesAFreshStart].map(withChromium));

@@ -33,7 +33,7 @@ claim before desk.save(_, dropped) {
 }
 
 view Page() {
-  if desk.is_open { <Desk/> }
+  if desk.is_open { <Desk/> } else { <div class="opening"></div> }
 }
 
 view Desk() {
