@@ -115,7 +115,6 @@ pub proof fn four_hours_out_raise_an_alarm(week: Week, crop: Crop, minute: Minut
   claim (alarm_at(week, crop, :left_out, minute) is not none)
     == every earlier in minute - 239..=minute { has_sensor_out(week, crop, earlier) }
 
-  monitor_carries_on(week, crop, :left_out, minute)
   minutes_out_are_true(week, crop, minute, 240)
 }
 
