@@ -33,7 +33,7 @@ html, body { background: var(--page); }
 
 /* The focus and any dialog keep below a ringing alarm's banner. */
 html:has(.banner p) { scroll-padding-top: var(--banner-end); }
-html:has(.banner p) dialog { top: var(--banner-end); max-height: calc(100dvh - var(--banner-end) - 1rem); }
+.top:has(.banner p) ~ dialog { top: var(--banner-end); max-height: calc(100dvh - var(--banner-end) - 1rem); }
 
 /* On a phone the title scrolls away, and the clock stays. */
 @media (width < 40rem) {

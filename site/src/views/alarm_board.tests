@@ -187,7 +187,7 @@ test "on any screen, many alarms' banner is in sight and clear of the focus, whe
     }
   }
 
-  for form in ["Override heat", "Change limits"] {
+  for form in ["Override heat", "Change limits", "Start over"] {
     tab.click(form)
     wait(1s)
     expect_banner_and_focus_in_sight(tab, height)
