@@ -6,8 +6,8 @@ import ./control/overrides { Override }
 import ./saved { Saved }
 import ./world/greenhouse { Event }
 import ./helpers {
-  Store, chosen_bay, next_pause, saved_changes, slide_to, start_override, store_altered, text_of,
-  time_shown,
+  Store, chosen_bay, next_pause, partial_loss, refusal, saved_changes, slide_to, start_override,
+  store_altered, text_of, time_shown, warnings,
 }
 
 with test_tabs
@@ -176,8 +176,6 @@ test "an experiment and a fresh start are saved too" {
   expect tab.is_visible("Jam vent")
 }
 
-const refusal = "Your saved week couldn't be read, so this is a fresh one, without your changes."
-
 test "a week that was saved with no bookmark opens where it was left" {
   tab = open_blank_tab()
   tab.store(
@@ -187,7 +185,7 @@ test "a week that was saved with no bookmark opens where it was left" {
   )
   tab.visit("/")
   expect time_shown(tab) == "Monday 01:30" and tab.is_visible("Free vent")
-  expect not tab.is_visible(refusal)
+  expect warnings(tab).is_empty()
 }
 
 test "a week that was saved before the mist had a least run plays out with one" {
@@ -205,7 +203,7 @@ test "a save that's damaged from outside doesn't empty the week that's open" {
   tab = open_tab("/")
   tab.click("Jam vent")
   tab.store(:local, "greenhouse", "nonsense")
-  expect tab.is_visible("Free vent") and not tab.is_visible(refusal)
+  expect tab.is_visible("Free vent") and warnings(tab).is_empty()
 }
 
 test "a damaged save opens a fresh week, with a message that stays" {
@@ -215,25 +213,24 @@ test "a damaged save opens a fresh week, with a message that stays" {
     tab.store(:local, "greenhouse-bookmark", damaged)
     tab.reload()
     wait(1m)
-    expect time_shown(tab) == "Monday 11:00" and tab.is_visible(refusal)
+    expect time_shown(tab) == "Monday 11:00" and warnings(tab) == [refusal]
   }
 
   tab.click("Jam vent")
   tab.reload()
-  expect tab.is_visible("Free vent") and not tab.is_visible(refusal)
+  expect tab.is_visible("Free vent") and warnings(tab).is_empty()
 }
 
 test "a change that can't be read is reported at once, and the others are kept" {
   tab = open_tab("/")
-  partial = "Some of your saved changes couldn't be read, so this week is without them."
   tab.click("Jam vent")
   tab.store_file("greenhouse-actions/damaged", "nonsense".bytes)
-  expect tab.is_visible(partial)
+  expect warnings(tab) == [partial_loss]
   tab.reload()
-  expect tab.is_visible("Free vent") and tab.is_visible(partial)
+  expect tab.is_visible("Free vent") and warnings(tab) == [partial_loss]
   tab.click("Freeze sensor A")
   tab.reload()
-  expect tab.is_visible("Free vent") and tab.count(css(".toast")) == 0
+  expect tab.is_visible("Free vent") and warnings(tab).is_empty()
 }
 
 test "an old save's changes come before new ones, and can be dropped as they can" {
@@ -259,7 +256,7 @@ test "a change that can't be saved is reported, and outlasts another tab's" {
   (tab, other) = (open_tab("/"), open_tab("/"))
   tab.set_storage_full(true)
   tab.click("Jam vent")
-  expect tab.has_text(css("body"), "Your changes couldn't be saved")
+  expect warnings(tab) == ["Your changes couldn't be saved on this device."]
   tab.set_storage_full(false)
   other.click("Freeze sensor A")
   expect tab.is_visible("Free vent") and tab.is_visible("Repair sensor A")
@@ -267,11 +264,11 @@ test "a change that can't be saved is reported, and outlasts another tab's" {
 
 test "a first visit has no message, and nor has a sound save, even with a damaged bookmark" {
   tab = open_tab("/")
-  expect tab.count(css(".toast")) == 0
+  expect warnings(tab).is_empty()
   tab.click("Jam vent")
   tab.store(:local, "greenhouse-bookmark", "nonsense")
   tab.reload()
-  expect tab.is_visible("Free vent") and tab.count(css(".toast")) == 0
+  expect tab.is_visible("Free vent") and warnings(tab).is_empty()
 }
 
 const heating = Event {
@@ -285,7 +282,7 @@ test "a saved override whose level is out of range isn't run" {
   for (level, shown) in [("100", "100%"), ("101", "Off"), ("-1", "Off")] {
     store_altered(tab, store, heating, "35", level)
     expect text_of(tab, ".device-heat .level") == shown
-    expect tab.is_visible(refusal) == (shown == "Off")
+    expect warnings(tab).join(" | ") == if shown == "Off" { refusal } else { "" }
   }
 }
 
@@ -294,7 +291,7 @@ test "a saved override that would end after the week isn't run" {
   for (until, shown) in [("10079", "35%"), ("10080", "Off"), ("10800", "Off")] {
     store_altered(tab, store, heating, "720", until)
     expect text_of(tab, ".device-heat .level") == shown
-    expect tab.is_visible(refusal) == (shown == "Off")
+    expect warnings(tab).join(" | ") == if shown == "Off" { refusal } else { "" }
   }
 }
 
