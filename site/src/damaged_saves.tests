@@ -83,3 +83,12 @@ test "damage to both versions' saves gets one warning, and setting limits clears
   expect tab.is_visible("Too cold below 10 °C, and too hot above 30 °C.")
   expect warnings(tab).is_empty()
 }
+
+test "an old save that's damaged while it's on show is kept by the next change" {
+  tab = open_with(`{"actions":[{"minute":660,"crop":"tomatoes","change":"jam"}]}`)
+  expect tab.is_visible("Free vent")
+  tab.store(:local, "greenhouse", "nonsense")
+  tab.click("Freeze sensor A")
+  tab.reload()
+  expect warnings(tab).is_empty() and saved_changes(tuesday) == [jam, freeze]
+}
