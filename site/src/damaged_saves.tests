@@ -3,7 +3,8 @@
 import test_tabs { BrowserTab, css, open_blank_tab, open_tab }
 import ./clock
 import ./helpers {
-  chosen_bay, enter_limits, partial_loss, refusal, saved_changes, text_of, time_shown, warnings,
+  changes_shown, chosen_bay, enter_limits, partial_loss, refusal, saved_changes, slide_to, text_of,
+  time_shown, warnings,
 }
 
 with test_tabs
@@ -91,4 +92,141 @@ test "an old save that's damaged while it's on show is kept by the next change" 
   tab.click("Freeze sensor A")
   tab.reload()
   expect warnings(tab).is_empty() and saved_changes(tuesday) == [jam, freeze]
+}
+
+// The tests below try each way to save, at Monday 12:00, when the tomatoes have an alarm ringing.
+type Way = jam | freeze | limits | acknowledgment | fresh_start | experiment
+
+const sound_old_save = `{"now":720,"actions":[{"minute":600,"crop":"lettuce","change":"jam"},{"minute":780,"crop":"lettuce","change":"unjam"}]}`
+
+const earlier_old_change = "Mon 10:00 Lettuce: The vent motor jammed."
+const later_old_change = "Mon 13:00 Lettuce: The vent motor was serviced."
+
+// Agrees to any question, and returns the changes that the week should then have.
+fn save_by(tab: BrowserTab, way: Way, earlier: List<Text>, later: List<Text>) -> List<Text> {
+  match way {
+    :jam => {
+      tab.click("+1 h")
+      tab.click("Jam vent")
+      earlier + later + ["Mon 13:00 Tomatoes: The vent motor jammed."]
+    }
+    :freeze => {
+      tab.click("Freeze sensor A")
+      if not later.is_empty() { tab.click("Drop and continue") }
+      earlier + ["Mon 12:00 Tomatoes: Sensor A froze. The controller isn't told."]
+    }
+    :limits => {
+      enter_limits(tab, "10", "30")
+      earlier + ["Mon 12:00 Tomatoes: The alarm limits were set to 10 and 30 °C."] + later
+    }
+    :acknowledgment => {
+      tab.click(css("button", text: "Acknowledge"))
+      earlier + ["Mon 12:00 Tomatoes: The sensor alarm was acknowledged."] + later
+    }
+    :fresh_start => {
+      tab.click("Start over")
+      tab.click("Start fresh")
+      []
+    }
+    :experiment => {
+      tab.click("Jam a vent before the frost")
+      tab.click("Start fresh")
+      tab.click("Pause")
+      ["Mon 15:00 Seedlings: The vent motor jammed."]
+    }
+  }
+}
+
+fn expect_after_reload(tab: BrowserTab, changes: List<Text>) {
+  tab.reload()
+  expect warnings(tab).is_empty()
+  expect changes_shown(tab, clock.at(:monday, 15)) == changes
+}
+
+type Damaged = old_save | record | both
+
+test "after a warning, each way to save ends it, and keeps all that could be read" {
+  set_time_limit(120s)
+  (damaged, way) = (each(Damaged.all), each(Way.all))
+  tab = open_with(sound_old_save)
+  slide_to(tab, :monday, 11, 0)
+  enter_limits(tab, "12", "28")
+  tab.click("+1 h")
+  if damaged != :record { tab.store(:local, "greenhouse", "nonsense") }
+  if damaged != :old_save {
+    tab.store_file("greenhouse-actions/damaged", "nonsense".bytes)
+  }
+
+  tab.reload()
+  expect warnings(tab) == [partial_loss]
+
+  newer = "Mon 11:00 Tomatoes: The alarm limits were set to 12 and 28 °C."
+  changes = if damaged == :record {
+    save_by(tab, way, [earlier_old_change, newer], [later_old_change])
+  } else {
+    save_by(tab, way, [newer], [])
+  }
+
+  expect_after_reload(tab, changes)
+}
+
+// A tab that the browser has frozen doesn't hear of what's written meanwhile.
+type Damage = garbled | garbled_unheard | removed
+
+test "however an old save is damaged while it's on show, each way to save loses only what's agreed" {
+  set_time_limit(120s)
+  (damage, way) = (each(Damage.all), each(Way.all))
+  tab = open_with(sound_old_save)
+  match damage {
+    :garbled => tab.store(:local, "greenhouse", out_of_range)
+    :garbled_unheard => tab.store(:local, "greenhouse", "nonsense", is_heard: false)
+    :removed => tab.store(:local, "greenhouse", none)
+  }
+
+  expect_after_reload(tab, save_by(tab, way, [earlier_old_change], [later_old_change]))
+}
+
+test "clearing away doesn't write over an old save that's sound again, even unheard" {
+  tab = open_with("nonsense")
+  tab.store(:local, "greenhouse", sound_old_save, is_heard: false)
+  tab.click("Freeze sensor A")
+  expect_after_reload(tab, [earlier_old_change, freeze, later_old_change])
+}
+
+test "one tab's change ends a warning that another gave" {
+  (tab, other) = (open_tab("/"), open_tab("/"))
+  tab.store(:local, "greenhouse", "nonsense")
+  other.reload()
+  expect warnings(other) == [refusal]
+  tab.click("Jam vent")
+  expect_after_reload(other, [jam])
+}
+
+test "a tab that has an old save on show doesn't undo a warned tab's fresh start" {
+  tab = open_with(sound_old_save)
+  tab.store(:local, "greenhouse", "nonsense")
+  other = open_tab("/")
+  expect warnings(other) == [refusal]
+  other.click("Start over")
+  expect_after_reload(tab, save_by(tab, :freeze, [], []))
+}
+
+test "if there's no room to keep a damaged old save, a later change does, or the next visit warns" {
+  set_time_limit(120s)
+  tab = open_with(sound_old_save)
+  tab.store(:local, "greenhouse", "nonsense")
+  tab.set_storage_full(true)
+  tab.click("Freeze sensor A")
+  tab.click("Drop and continue")
+  tab.set_storage_full(false)
+  if each(true, false) {
+    frozen = "Mon 12:00 Tomatoes: Sensor A froze. The controller isn't told."
+    expect_after_reload(
+      tab,
+      save_by(tab, each(Way.limits, :fresh_start), [earlier_old_change, frozen], []),
+    )
+  } else {
+    tab.reload()
+    expect warnings(tab).count(text => text.contains("couldn't be read")) == 1
+  }
 }

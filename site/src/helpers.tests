@@ -39,20 +39,26 @@ pub fn enter_limits(tab: BrowserTab, low: Str, high: Str) {
   tab.press("enter")
 }
 
-// The grower's changes that a new visit finds, up to this minute and oldest first.
-pub fn saved_changes(until: Minute) -> List<Text> {
-  tab = open_tab("/")
-  bookmark = tab.value("Time in the week")
+// The grower's changes in this tab's journal, up to this minute and oldest first.
+pub fn changes_shown(tab: BrowserTab, until: Minute) -> List<Text> {
   tab.type("Time in the week", "{until}")
   tab.click("Filter by Kind")
   tab.click(role(:checkbox, "You"))
-  rows = tab.texts(css(".journal td"))
+  tab.texts(css(".journal td"))
     .chunks(4)
     .filter(cells => cells.size == 4)
     .map(cells => "{cells[0]} {cells[1]}: {cells[3]}")
+    .reversed()
+}
+
+// Those that a new visit finds.
+pub fn saved_changes(until: Minute) -> List<Text> {
+  tab = open_tab("/")
+  bookmark = tab.value("Time in the week")
+  changes = changes_shown(tab, until)
   tab.type("Time in the week", bookmark)
   tab.close()
-  rows.reversed()
+  changes
 }
 
 pub const refusal = "Your saved week couldn't be read, so this is a fresh one, without your changes."
