@@ -1,4 +1,5 @@
 // The page's state, and all the ways to change it.
+import json
 import page
 import storage
 import widgets/dialog
@@ -15,6 +16,7 @@ import ./world/bay { Change }
 import ./world/greenhouse { Event }
 
 const tick = 100ms
+const slot_key = "greenhouse"
 
 pub table Speed | label: Str | minutes_a_tick: Int {
   slow          | "10 min/s" | 1
@@ -23,7 +25,7 @@ pub table Speed | label: Str | minutes_a_tick: Int {
 }
 
 live records = storage.records<SavedAction>("greenhouse-actions", on.outside_change: follow_save())
-live slot = storage.slot("greenhouse", Saved {}, on.outside_change: follow_save())
+live slot = storage.slot(slot_key, Saved {}, on.outside_change: follow_save())
 
 live bookmark =
   storage.slot("greenhouse-bookmark", Bookmark { now: @slot.value.now, crop: @slot.value.crop })
@@ -106,7 +108,7 @@ fn follow_save() {
 fn save(added: [Event], dropped: [Event]) {
   // The grower has been told of what couldn't be read.
   for key in copy @records.unreadable { @records.remove(key) }
-  if @slot.is_unreadable { @slot.set(Saved { actions: @older_actions }) }
+  mend_slot()
 
   gone = Set.of(dropped)
   for key, record in copy @records.all {
@@ -123,6 +125,22 @@ fn save(added: [Event], dropped: [Event]) {
   }
 
   follow_save()
+}
+
+// Puts the older actions that are on show, if any, in place of a slot that's damaged or gone.
+fn mend_slot() {
+  @slot.read_again()
+  is_gone = @slot.found is none and not @older_actions.is_empty()
+  if not @slot.is_unreadable and not is_gone { return }
+
+  // The slot skips a value that it already holds, even over damage, so this is written directly.
+  // The slot is then set too, or after a failed save it would take the text for another tab's.
+  mended = Saved { ..@slot.value, actions: @older_actions }
+  is_mended = Storage.set(:local, slot_key, json.encode(mended))
+  @slot.set(mended)
+
+  // Removing takes no room. But if there's something to lose, the damage stays to be warned of.
+  if not is_mended and @older_actions.is_empty() { _ = Storage.set(:local, slot_key, none) }
 }
 
 fn make_change(crop: Crop, change: Change) {
