@@ -1,7 +1,10 @@
 // What the grower is told of a save that can't be read, and what becomes of it. The "old save" is
 // the text in which older versions of the page kept the week.
+import json
 import test_tabs { BrowserTab, css, open_blank_tab, open_tab }
 import ./clock
+import ./saved { SavedAction }
+import ./world/greenhouse { Event }
 import ./helpers {
   changes_shown, chosen_bay, enter_limits, partial_loss, refusal, saved_changes, slide_to, text_of,
   time_shown, warnings,
@@ -229,4 +232,15 @@ test "if there's no room to keep a damaged old save, a later change does, or the
     tab.reload()
     expect warnings(tab).count(text => text.contains("couldn't be read")) == 1
   }
+}
+
+test "a change that's damaged after an earlier warning gets its own" {
+  tab = open_tab("/")
+  jammed = SavedAction { order: 1, action: Event { minute: 660, crop: :tomatoes, change: :jam } }
+  tab.store_file("greenhouse-actions/jam", json.encode(jammed).bytes)
+  tab.store_file("greenhouse-actions/damaged", "nonsense".bytes)
+  tab.click("Dismiss")
+  expect tab.is_visible("Free vent") and warnings(tab).is_empty()
+  tab.store_file("greenhouse-actions/jam", "nonsense".bytes)
+  expect tab.is_visible("Jam vent") and warnings(tab) == [refusal]
 }
