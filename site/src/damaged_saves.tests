@@ -1,6 +1,7 @@
 // What the grower is told of a save that can't be read, and what becomes of it. The "old save" is
 // the text in which older versions of the page kept the week.
 import json
+import random
 import test_tabs { BrowserTab, css, open_blank_tab, open_tab }
 import ./clock
 import ./saved { SavedAction }
@@ -243,4 +244,35 @@ test "a change that's damaged after an earlier warning gets its own" {
   expect tab.is_visible("Free vent") and warnings(tab).is_empty()
   tab.store_file("greenhouse-actions/jam", "nonsense".bytes)
   expect tab.is_visible("Jam vent") and warnings(tab) == [refusal]
+}
+
+type Step = damage | change | reload
+
+// A page is too slow to open for 200 generated inputs, so this draws its own steps.
+test "there's one warning for each new damage and each visit that finds some, and no other" {
+  set_time_limit(120s)
+  var rng = random.new(each(1, 2, 3))
+  var has_damage = false
+  tab = open_tab("/")
+  for i in 0..12 {
+    is_due = match Step.all[rng.below(Step.all.size)] {
+      :damage => {
+        tab.store_file("greenhouse-actions/damaged-{i}", "nonsense".bytes)
+        has_damage = true
+        true
+      }
+      :change => {
+        tab.click(if tab.is_visible("Jam vent") { "Jam vent" } else { "Free vent" })
+        has_damage = false
+        false
+      }
+      :reload => {
+        tab.reload()
+        has_damage
+      }
+    }
+
+    expect warnings(tab).size == if is_due { 1 } else { 0 }
+    if is_due { tab.click("Dismiss") }
+  }
 }
