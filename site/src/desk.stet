@@ -83,6 +83,7 @@ task open_week {
 
 task watch_for_unreadable_records {
   run while @is_open and (@records.is_unavailable or not @records.unreadable.is_empty())
+  restart on @records.unreadable
 
   report_unreadable_save()
 }
