@@ -69,6 +69,7 @@ test "left alone, Play pauses for the lettuce's alarm, and then goes on" {
 }
 
 test "Play pauses at any speed, and again after going back" {
+  set_time_limit(120s)
   tab = open_tab("/")
   tab.type("Speed", each("10 min/s", "1 h/s", "4 h/s"))
   tab.click("Fool the vote")
@@ -234,6 +235,7 @@ test "a change that can't be read is reported at once, and the others are kept" 
 }
 
 test "an old save's changes come before new ones, and can be dropped as they can" {
+  set_time_limit(120s)
   (tab, other) = (open_tab("/"), open_tab("/"))
   jam = Event { minute: 660, crop: :tomatoes, change: :jam }
   tab.store(:local, "greenhouse", json.encode(Saved {

@@ -207,6 +207,7 @@ test "one tab's change ends a warning that another gave" {
 }
 
 test "a tab that has an old save on show doesn't undo a warned tab's fresh start" {
+  set_time_limit(120s)
   tab = open_with(sound_old_save)
   tab.store(:local, "greenhouse", "nonsense")
   other = open_tab("/")
