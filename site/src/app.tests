@@ -177,6 +177,40 @@ test "an experiment and a fresh start are saved too" {
   expect tab.is_visible("Jam vent")
 }
 
+test "an experiment that's tried twice is saved once" {
+  tab = open_tab("/")
+  for _ in 0..2 {
+    tab.click("Fool the vote")
+    tab.click("Pause")
+  }
+
+  tab.reload()
+  slide_to(tab, :monday, 13, 0)
+  tab.click("Jam vent")
+  expect tab.is_visible("Drop 2 later changes?")
+}
+
+// The text is written out, so that this fails if the format ever changes.
+test "an acknowledgment is read from today's save, and from an old one" {
+  tab = open_tab("/")
+  tab.store_file(
+    "greenhouse-actions/first",
+    `{"order":1,"action":{"minute":693,"crop":"tomatoes","change":{"alarms":{"acknowledge":["left_out",693]}}}}`.bytes,
+  )
+  tab.store(
+    :local,
+    "greenhouse",
+    `{"actions":[{"minute":5111,"crop":"lettuce","change":{"alarms":{"acknowledge":["hot",5111]}}}]}`,
+  )
+  tab.reload()
+  expect warnings(tab).is_empty()
+  slide_to(tab, :monday, 12, 0)
+  expect text_of(tab, ".alarm b, .alarm .state")
+    == "Tomatoes: sensor left out | Quiet until Mon 15:33"
+  slide_to(tab, :thursday, 14, 0)
+  expect text_of(tab, ".alarm b, .alarm .state") == "Lettuce: too hot | Quiet until Thu 17:11"
+}
+
 test "a week that was saved with no bookmark opens where it was left" {
   tab = open_blank_tab()
   tab.store(

@@ -108,6 +108,15 @@ test "a guess rings again after 4 hours, and a chill behind it names its sensor"
   ]
 }
 
+test "heat behind a guess names its sensor too" {
+  var week = Week(at(:saturday, 9), [])
+  week.act(:lettuce, :freeze(:a))
+  week.act(:lettuce, :freeze(:b))
+  week.go_to(at(:saturday, 10, 36))
+  expect alarm_notes(week, :lettuce).last()
+    == "Sat 10:36 Lettuce Alert: Too hot, at 26.0 °C against a limit of 25 °C. That's sensor C's reading, since the belief is only a guess."
+}
+
 test "the sensor alarm names the one that's out each time that it rings" {
   var week = Week(at(:tuesday, 21), [])
   week.act(:cucumbers, :drift(:b))

@@ -1,5 +1,5 @@
 // Drives the built site in Chromium, for what Stet's page tests can't set up: windows that run side
-// by side, a slow processor, forced colors and full local storage.
+// by side, a slow processor, forced colors, full local storage and a browser that refuses IndexedDB.
 import { spawn } from "node:child_process";
 import { once } from "node:events";
 import { mkdtempSync, readFileSync, rmSync } from "node:fs";

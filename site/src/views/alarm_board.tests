@@ -45,6 +45,33 @@ test "Play first pauses for a sensor, whose acknowledgment is saved and lasts 4 
   expect next_pause(tab) == "Monday 15:33, Tomatoes" and board_text(tab) == "{sensor} | Ringing"
 }
 
+test "a change of temperature doesn't make the sensor alarm ring early" {
+  tab = open_tab("/")
+  slide_to(tab, :monday, 16, 0)
+  expect text_of(tab, ".tab-tomatoes .belief").starts_with("24.3 °C")
+  tab.click("Acknowledge Tomatoes: sensor left out")
+  slide_to(tab, :monday, 19, 59)
+  expect text_of(tab, ".tab-tomatoes .belief").starts_with("18.3 °C")
+  expect text_of(tab, ".alarm .state") == "Quiet until Mon 20:00"
+  tab.click("+1 min")
+  expect text_of(tab, ".alarm .state") == "Ringing"
+}
+
+test "a hot alarm that's no worse rings again after 4 hours, and gives its temperature" {
+  set_time_limit(120s)
+  tab = open_tab("/")
+  slide_to(tab, :saturday, 12, 9)
+  tab.click("Acknowledge Lettuce: too hot")
+  tab.click("Play")
+  expect next_pause(tab) == "Saturday 16:09, Lettuce"
+  expect tab.texts(css(".journal td"))[..4] == [
+    "Sat 16:09",
+    "Lettuce",
+    "Alert",
+    "The hot alarm still stands after 4 h, and rings again, at 25.1 °C against a limit of 25 °C.",
+  ]
+}
+
 test "the board puts ringing alarms first, and then the earliest, whichever bay is chosen" {
   set_time_limit(120s)
   tab = open_tab("/")

@@ -146,3 +146,30 @@ test "changing the past says that it dropped a later change" {
   tab.click("+1 h")
   expect tab.is_visible("Jam vent")
 }
+
+test "the mist's wait can end after the week does" {
+  set_time_limit(120s)
+  tab = open_tab("/")
+  tab.click(css(".tab-cucumbers"))
+  slide_to(tab, :sunday, 22, 0)
+  for sensor in ["A", "B"] { tab.click("Freeze sensor {sensor}") }
+  slide_to(tab, :sunday, 23, 30)
+  start_override(tab, "heat", 100, 29)
+  slide_to(tab, :sunday, 23, 45)
+  for sensor in ["A", "B"] { tab.click("Repair sensor {sensor}") }
+  slide_to(tab, :sunday, 23, 58)
+  expect text_of(tab, ".device-mist .level, .device-mist .why")
+    == "Off | It would mist, but it's waiting until 00:15 next Monday, for the all clear after its last guess. Short bursts wear out the pump."
+}
+
+test "mist that isn't wanted says nothing of a wait, though the alarm for guessing stands" {
+  tab = open_tab("/")
+  tab.click("Fool the vote")
+  tab.click("Pause")
+  slide_to(tab, :monday, 18, 0)
+  for sensor in ["A", "B"] { tab.click("Repair sensor {sensor}") }
+  slide_to(tab, :monday, 18, 10)
+  expect tab.is_visible("Cucumbers: guessing")
+  expect text_of(tab, ".device-mist .level, .device-mist .why")
+    == "Off | Humidity is 68.5%. Mist starts below 65.0%."
+}
