@@ -4,6 +4,7 @@ import widgets/tabs
 import widgets/toasts
 import ./desk
 import ./rules  // A release proves only the modules that the page imports.
+import ./saving/save
 import ./views/alarm_board { AlarmBanner, AlarmBoard }
 import ./views/ballot { Ballot }
 import ./views/bay_tabs { BayTabs }
@@ -28,7 +29,7 @@ claim before Week.act(current, _, change) {
 }
 
 // Nor is any action removed from the save, unless they agreed to drop it or to start afresh.
-claim before desk.save(_, dropped) {
+claim before save.write(_, dropped) {
   dropped.is_empty() or desk.may_drop returned true or desk.may_discard_changes returned true
 }
 

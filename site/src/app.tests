@@ -3,7 +3,7 @@ import random
 import test_tabs { BrowserTab, css, open_blank_tab, open_tab, wait }
 import ./clock
 import ./control/overrides { Override }
-import ./saved { Saved }
+import ./saving/formats { OldSave }
 import ./world/greenhouse { Event }
 import ./helpers {
   Store, chosen_bay, next_pause, partial_loss, refusal, saved_changes, slide_to, start_override,
@@ -272,7 +272,7 @@ test "an old save's changes come before new ones, and can be dropped as they can
   set_time_limit(120s)
   (tab, other) = (open_tab("/"), open_tab("/"))
   jam = Event { minute: 660, crop: :tomatoes, change: :jam }
-  tab.store(:local, "greenhouse", json.encode(Saved {
+  tab.store(:local, "greenhouse", json.encode(OldSave {
     actions: [jam, Event { ..heating, minute: 700 }],
   }))
 
@@ -314,7 +314,7 @@ const heating = Event {
 }
 
 test "a saved override whose level is out of range isn't run" {
-  (tab, store) = (open_tab("/"), each(Store.slot, :records))
+  (tab, store) = (open_tab("/"), each(Store.old_save, :records))
   for (level, shown) in [("100", "100%"), ("101", "Off"), ("-1", "Off")] {
     store_altered(tab, store, heating, "35", level)
     expect text_of(tab, ".device-heat .level") == shown
@@ -323,7 +323,7 @@ test "a saved override whose level is out of range isn't run" {
 }
 
 test "a saved override that would end after the week isn't run" {
-  (tab, store) = (open_tab("/"), each(Store.slot, :records))
+  (tab, store) = (open_tab("/"), each(Store.old_save, :records))
   for (until, shown) in [("10079", "35%"), ("10080", "Off"), ("10800", "Off")] {
     store_altered(tab, store, heating, "720", until)
     expect text_of(tab, ".device-heat .level") == shown

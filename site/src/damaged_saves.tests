@@ -4,7 +4,7 @@ import json
 import random
 import test_tabs { BrowserTab, css, open_blank_tab, open_tab }
 import ./clock
-import ./saved { SavedAction }
+import ./saving/formats { SavedAction }
 import ./world/greenhouse { Event }
 import ./helpers {
   changes_shown, chosen_bay, enter_limits, partial_loss, refusal, saved_changes, slide_to, text_of,

@@ -1,7 +1,4 @@
 // The page's state, and all the ways to change it.
-import json
-import page
-import storage
 import widgets/dialog
 import widgets/toasts
 import ./alarms/alarm { Alarm }
@@ -10,13 +7,14 @@ import ./clock { Minute }
 import ./control/crops { Crop }
 import ./control/equipment { Device }
 import ./experiments { Experiment }
-import ./saved { Bookmark, Saved, SavedAction, opening_minute }
+import ./saving/damage
+import ./saving/formats { Bookmark, opening_minute }
+import ./saving/save
 import ./week { Ring, Week }
 import ./world/bay { Change }
 import ./world/greenhouse { Event }
 
 const tick = 100ms
-const slot_key = "greenhouse"
 
 pub table Speed | label: Str | minutes_a_tick: Int {
   slow          | "10 min/s" | 1
@@ -24,21 +22,12 @@ pub table Speed | label: Str | minutes_a_tick: Int {
   fast          | "4 h/s"    | 24
 }
 
-live records = storage.records<SavedAction>("greenhouse-actions", on.outside_change: follow_save())
-live slot = storage.slot(slot_key, Saved {}, on.outside_change: follow_save())
-
-live bookmark =
-  storage.slot("greenhouse-bookmark", Bookmark { now: @slot.value.now, crop: @slot.value.crop })
-
-// The slot's actions, as of when it could last be read.
-var older_actions: List<Event> = []
-
-// The records take a moment to read, and until then there's no week to show.
+// The save takes a moment to read, and until then there's no week to show.
 pub var is_open = false
 pub var week = Week(0, [])
 pub var is_playing = false
 pub var speed = Speed.steady
-pub var crop = @bookmark.value.crop
+pub var crop = save.bookmark.crop
 
 // The rings of the minute in which Play was pressed, which it goes on from.
 var heard: List<Ring> = []
@@ -68,91 +57,35 @@ task save_bookmark {
   run while @is_open
   restart on @week.now, @crop
 
-  @bookmark.set(Bookmark { now: @week.now, crop: @crop })
+  save.set_bookmark(Bookmark { now: @week.now, crop: @crop })
 }
 
 task open_week {
-  await until not @records.is_loading
+  await until not save.is_loading
   follow_save()
-  @week.go_to(@bookmark.value.now)
+  @week.go_to(save.bookmark.now)
   @is_open = true
-
-  // This looks only as the page opens, since a slot that's damaged later leaves the week as it is.
-  if @slot.is_unreadable and @records.unreadable.is_empty() { report_unreadable_save() }
 }
 
-task watch_for_unreadable_records {
-  run while @is_open and (@records.is_unavailable or not @records.unreadable.is_empty())
-  restart on @records.unreadable
-
-  report_unreadable_save()
-}
-
-fn report_unreadable_save() {
-  text = if @week.actions.is_empty() {
-    "Your saved week couldn't be read, so this is a fresh one, without your changes."
-  } else {
-    "Some of your saved changes couldn't be read, so this week is without them."
-  }
-
-  toasts.show(text, kind: :warning, duration: 0s)
-}
-
-fn follow_save() {
-  if @slot.found is some(found) { @older_actions = found.actions }
-  actions = @older_actions + saved.in_order(@records.all)
+// Brings the week into line with the save, which another tab may have changed.
+pub fn follow_save() {
+  actions = save.read_actions()
   if actions != @week.actions { @week = Week(@week.now, actions) }
-}
-
-// A busy tab hears of the others' actions late. So it saves just what it has added and dropped, and
-// never its whole week.
-fn save(added: [Event], dropped: [Event]) {
-  // The grower has been told of what couldn't be read.
-  for key in copy @records.unreadable { @records.remove(key) }
-  mend_slot()
-
-  gone = Set.of(dropped)
-  for key, record in copy @records.all {
-    if gone.has(record.action) { @records.remove(key) }
-  }
-
-  if @older_actions.any(action => gone.has(action)) {
-    @slot.change(it => it.actions.retain(action => not gone.has(action)))
-  }
-
-  for action in added {
-    order = saved.next_order(@records.all, Clock.now())
-    @records.set(page.uuid(), SavedAction { order, action })
-  }
-
-  follow_save()
-}
-
-// Puts the older actions that are on show, if any, in place of a slot that's damaged or gone.
-fn mend_slot() {
-  @slot.read_again()
-  is_gone = @slot.found is none and not @older_actions.is_empty()
-  if not @slot.is_unreadable and not is_gone { return }
-
-  // The slot skips a value that it already holds, even over damage, so this is written directly.
-  // The slot is then set too, or after a failed save it would take the text for another tab's.
-  mended = Saved { ..@slot.value, actions: @older_actions }
-  is_mended = Storage.set(:local, slot_key, json.encode(mended))
-  @slot.set(mended)
-
-  // Removing takes no room. But if there's something to lose, the damage stays to be warned of.
-  if not is_mended and @older_actions.is_empty() { _ = Storage.set(:local, slot_key, none) }
 }
 
 fn make_change(crop: Crop, change: Change) {
   dropped: List<Event> = if change is :alarms(_) { [] } else { @week.actions_ahead() }
   @week.act(crop, change)
-  save([Event { minute: @week.now, crop, change }], dropped)
+  damage.clear_away()
+  save.write([Event { minute: @week.now, crop, change }], dropped)
+  follow_save()
 }
 
 fn replace_week(now: Minute, actions: [Event]) {
   replaced = replace(edit @week, Week(now, actions))
-  save(actions, replaced.actions)
+  damage.clear_away()
+  save.write(actions, replaced.actions)
+  follow_save()
 }
 
 pub fn go_to(minute: Int) {

@@ -5,7 +5,7 @@ import ./alarms/alarm { Trouble }
 import ./alarms/limits { Limits }
 import ./clock { Day, Minute }
 import ./control/crops { Crop }
-import ./saved { Saved, SavedAction }
+import ./saving/formats { OldSave, SavedAction }
 import ./week { Week }
 import ./world/greenhouse { Event }
 
@@ -72,16 +72,15 @@ pub fn warnings(tab: BrowserTab) -> List<Text> {
   tab.texts(css(".toast, #notices > *")).map(text => text.replace(" ×", "").replace(" Dismiss", ""))
 }
 
-// Older versions of the page saved in the slot.
-pub type Store = slot | records
+pub type Store = old_save | records
 
 // Saves an action with a part of its text replaced, and reloads.
 pub fn store_altered(tab: BrowserTab, store: Store, action: Event, part: Str, replacement: Str) {
   match store {
-    :slot => tab.store(
+    :old_save => tab.store(
       :local,
       "greenhouse",
-      json.encode(Saved { actions: [action] }).replace(part, replacement),
+      json.encode(OldSave { actions: [action] }).replace(part, replacement),
     )
     :records => {
       text = json.encode(SavedAction { order: 1, action }).replace(part, replacement)

@@ -52,7 +52,7 @@ test "the clock waits for the form, and its limits are one bay's, in every tab, 
 
 test "saved limits that the form would refuse aren't used" {
   tab = open_tab("/")
-  store = each(Store.slot, :records)
+  store = each(Store.old_save, :records)
   action = Event {
     minute: 660,
     crop: :tomatoes,

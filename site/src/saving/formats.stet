@@ -1,9 +1,9 @@
-// What's kept across a reload. The week always plays out the same way, so the clock and the
+// The forms in which a week is saved. It always plays out the same way, so the clock and the
 // grower's actions are enough to bring all of it back.
 import json { Json }
-import ./clock { Minute }
-import ./control/crops { Crop }
-import ./world/greenhouse { Event }
+import ../clock { Minute }
+import ../control/crops { Crop }
+import ../world/greenhouse { Event }
 
 // By now there's something on the charts, and a frozen sensor has been voted out.
 pub const opening_minute: Minute = clock.at(:monday, 11)
@@ -27,10 +27,9 @@ pub fn next_order(records: Map<Text, SavedAction>, now: Moment) -> Int {
   max(now.ms(), latest + 1)
 }
 
-// The week as older versions of the page saved it. Its actions come before any SavedAction, and
-// none is added to them. `now` and `crop` stand in while there's no Bookmark.
-pub data Saved { now: Minute = opening_minute, crop: Crop = :tomatoes, actions: List<Event> = [] }
-pub Saved is Json { is_saved = true }
+// The whole week, as older versions of the page saved it.
+pub data OldSave { now: Minute = opening_minute, crop: Crop = :tomatoes, actions: List<Event> = [] }
+pub OldSave is Json { is_saved = true }
 
 // Where the grower last looked. A tab that's playing saves this ten times a second, so it has its
 // own key.

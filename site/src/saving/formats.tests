@@ -1,4 +1,4 @@
-import ./world/bay { Change }
+import ../world/bay { Change }
 
 test "actions come back in the order that they were made, whatever their keys and the clock" (
   made: List<(Event, u8, Moment)>,
