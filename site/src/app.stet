@@ -2,7 +2,9 @@
 import widgets/dialog
 import widgets/tabs
 import widgets/toasts
-import ./desk
+import ./desk/changes
+import ./desk/desk
+import ./desk/forms
 import ./rules  // A release proves only the modules that the page imports.
 import ./saving/save
 import ./views/alarm_board { AlarmBanner, AlarmBoard }
@@ -25,12 +27,14 @@ import ./week { Week }
 claim before Week.act(current, _, change) {
   change is :alarms(_)
     or (every action in current.actions { action.minute <= current.now })
-    or any desk.may_drop(agreed) returned is_accepted { is_accepted and current.drops_only(agreed) }
+    or any changes.may_drop(agreed) returned is_accepted {
+      is_accepted and current.drops_only(agreed)
+    }
 }
 
 // Nor is any action removed from the save, unless they agreed to drop it or to start afresh.
 claim before save.write(_, dropped) {
-  dropped.is_empty() or desk.may_drop returned true or desk.may_discard_changes returned true
+  dropped.is_empty() or changes.may_drop returned true or changes.may_discard_changes returned true
 }
 
 view Page() {
@@ -58,8 +62,8 @@ view Desk() {
       <Scorecard/>
       <Logbook/>
     </main>
-    if desk.overriding is some(device) { <OverrideForm device={device}/> }
-    if desk.is_setting_limits { <LimitsForm/> }
+    if forms.overriding is some(device) { <OverrideForm device={device}/> }
+    if forms.is_setting_limits { <LimitsForm/> }
     <dialog.ConfirmDialog/>
     <toasts.ToastList/>
   </div>

@@ -2,7 +2,7 @@
 // their next change clears it away.
 import json
 import widgets/toasts
-import ../desk
+import ../desk/desk
 import ./formats { OldSave }
 import ./old_save
 import ./save

@@ -1,7 +1,7 @@
 // The old save is the one text in which older versions of the page kept the whole week. It still
 // opens, and its actions can be dropped, but none is added to it.
 import storage
-import ../desk
+import ../desk/desk
 import ../world/greenhouse { Event }
 import ./formats { Bookmark, OldSave }
 

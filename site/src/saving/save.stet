@@ -1,7 +1,7 @@
 // The week as it's kept in the browser: a record for each of the grower's actions, and a bookmark.
 import page
 import storage
-import ../desk
+import ../desk/desk
 import ../world/greenhouse { Event }
 import ./formats { Bookmark, SavedAction }
 import ./old_save

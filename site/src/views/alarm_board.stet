@@ -3,7 +3,8 @@ import browser
 import icons { Icon }
 import ../alarms/alarm { Alarm }
 import ../clock
-import ../desk
+import ../desk/changes
+import ../desk/desk
 
 // The pixels that are left between the banner and a control.
 const gap = 16.0
@@ -82,7 +83,7 @@ view AlarmRow(shown: Alarm) {
       <button
         aria-label="Acknowledge {shown.title()}"
         disabled={desk.week.is_over()}
-        on.click={desk.acknowledge(shown)}
+        on.click={changes.acknowledge(shown)}
       >
         "Acknowledge"
       </button>

@@ -1,6 +1,7 @@
 // The chosen bay's three sensors, how they voted, and the buttons that break them.
 import ../control/voting { Sensor }
-import ../desk
+import ../desk/changes
+import ../desk/desk
 import ../explain
 import ../world/bay { Bay, Change }
 
@@ -59,7 +60,7 @@ view FaultButton(sensor: Sensor, verb: Str, fault: Change, has_fault: Bool) {
     class="small"
     aria-label="{@label} sensor {sensor.letter()}"
     disabled={desk.week.is_over()}
-    on.click={desk.act(if has_fault { :repair(sensor) } else { fault })}
+    on.click={changes.act(if has_fault { :repair(sensor) } else { fault })}
   >
     {@label}
   </button>

@@ -4,7 +4,7 @@ import ../alarms/alarm { Trouble }
 import ../control/crops { Crop }
 import ../control/dew { Risk }
 import ../control/equipment { Device }
-import ../desk
+import ../desk/desk
 import ../units { tenths }
 import ../world/bay { Bay }
 import ./alarm_board { Bell }

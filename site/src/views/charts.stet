@@ -2,7 +2,7 @@
 import ../clock
 import ../control/dew
 import ../control/equipment { Device }
-import ../desk
+import ../desk/desk
 import ../explain
 import ../plot { Axis, Frame, Measure, Source, Span }
 import ../units { tenths }

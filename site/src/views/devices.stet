@@ -2,7 +2,9 @@
 import icons { Icon }
 import ../clock
 import ../control/equipment { Device }
-import ../desk
+import ../desk/changes
+import ../desk/desk
+import ../desk/forms
 import ../explain
 import ../world/bay { Bay }
 import ./bay_tabs { RiskBadge }
@@ -45,7 +47,7 @@ view DeviceRow(bay: Bay, device: Device) {
         <button
           class="small"
           disabled={desk.week.is_over()}
-          on.click={desk.act(if bay.is_jammed() { :unjam } else { :jam })}
+          on.click={changes.act(if bay.is_jammed() { :unjam } else { :jam })}
         >
           if bay.is_jammed() { "Free vent" } else { "Jam vent" }
         </button>
@@ -54,7 +56,7 @@ view DeviceRow(bay: Bay, device: Device) {
         class="small"
         aria-label="Override {device.name}"
         disabled={desk.week.is_over()}
-        on.click={desk.open_override(device)}
+        on.click={forms.open_override(device)}
       >
         "Override"
       </button>
@@ -68,7 +70,7 @@ view DeviceRow(bay: Bay, device: Device) {
         <button
           class="link"
           aria-label="Cancel {device.name} override"
-          on.click={desk.act(:release(device))}
+          on.click={changes.act(:release(device))}
         >
           "Cancel"
         </button>

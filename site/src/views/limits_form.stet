@@ -2,7 +2,9 @@
 import widgets/dialog
 import ../alarms/limits { Limits, Refusal, highest, least_gap, lowest, read_limits }
 import ../clock
-import ../desk
+import ../desk/changes
+import ../desk/desk
+import ../desk/forms
 
 live current = desk.board.bay(desk.crop).limits
 
@@ -10,7 +12,7 @@ pub view LimitsPanel() {
   <section class="panel">
     <header>
       <h2>"Alarm limits"</h2>
-      <button class="small" disabled={desk.week.is_over()} on.click={desk.open_limits()}>
+      <button class="small" disabled={desk.week.is_over()} on.click={forms.open_limits()}>
         "Change limits"
       </button>
     </header>
@@ -38,11 +40,11 @@ pub view LimitsForm() {
   live refusal = refusal_of(@low, @high)
 
   fn set() {
-    desk.set_limits(read_limits(@low, @high) catch _ { return })
-    desk.close_limits()
+    changes.set_limits(read_limits(@low, @high) catch _ { return })
+    forms.close_limits()
   }
 
-  <dialog.Dialog aria-labelledby="limits-title" on.close={desk.close_limits()}>
+  <dialog.Dialog aria-labelledby="limits-title" on.close={forms.close_limits()}>
     <form on.submit={set()}>
       <h2 id="limits-title">"{desk.crop.label}: alarm limits"</h2>
       <label>"Low limit (°C)" <input inputmode="numeric" value={edit @low}/></label>
@@ -58,7 +60,7 @@ pub view LimitsForm() {
         "Alarms go by the sensors, so bad ones can raise a false alarm or hide a real one."
       </p>
       <footer>
-        <button type="button" on.click={desk.close_limits()}>"Close"</button>
+        <button type="button" on.click={forms.close_limits()}>"Close"</button>
         <button class="primary" disabled={@refusal is not none}>"Set limits"</button>
       </footer>
     </form>

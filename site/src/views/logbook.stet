@@ -2,7 +2,7 @@
 import fields
 import extra/data_table { DataTable, Query }
 import ../clock
-import ../desk
+import ../desk/desk
 import ../journal { Kind }
 
 data Row { number: Int, time: Text, bay: Text, kind: Kind, text: Text }

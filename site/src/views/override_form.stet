@@ -4,7 +4,9 @@ import ../clock
 import ../control/equipment { Device }
 import ../control/outdoors { high_wind }
 import ../control/overrides { Override }
-import ../desk
+import ../desk/changes
+import ../desk/desk
+import ../desk/forms
 import ../explain
 import ../units { Percent }
 
@@ -21,11 +23,11 @@ pub view OverrideForm(device: Device) {
 
   fn start() {
     end = @until else return
-    desk.act(:override(device, Override { level: @level, until: end }))
-    desk.close_override()
+    changes.act(:override(device, Override { level: @level, until: end }))
+    forms.close_override()
   }
 
-  <dialog.Dialog aria-labelledby="override-title" on.close={desk.close_override()}>
+  <dialog.Dialog aria-labelledby="override-title" on.close={forms.close_override()}>
     <form on.submit={start()}>
       <h2 id="override-title">"{desk.crop.label}: override the {device.name}"</h2>
       <label>
@@ -56,7 +58,7 @@ pub view OverrideForm(device: Device) {
         :heat | :shade => {}
       }
       <footer>
-        <button type="button" on.click={desk.close_override()}>"Close"</button>
+        <button type="button" on.click={forms.close_override()}>"Close"</button>
         <button class="primary" disabled={@until is none}>"Start override"</button>
       </footer>
     </form>

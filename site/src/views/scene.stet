@@ -3,7 +3,7 @@ import icons { Icon }
 import ../control/crops { Crop }
 import ../control/outdoors { Outdoors }
 import ../control/voting { Sensor }
-import ../desk
+import ../desk/desk
 import ../world/bay { Bay }
 import ../world/climate { Levels }
 import ./plants { Plant }

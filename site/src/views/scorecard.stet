@@ -1,7 +1,7 @@
 // The week's results: a table as it goes, and a verdict at its end.
 import extra/data_table
 import ../clock
-import ../desk
+import ../desk/desk
 import ../score
 
 pub view Scorecard() {

@@ -1,7 +1,8 @@
 // The week's forecast, which doubles as a slider for the clock.
 import icons { Icon }
 import ../clock { Day }
-import ../desk
+import ../desk/desk
+import ../desk/player
 import ../world/weather
 
 table forecast_icon(day: Day) -> icons.Drawing {
@@ -47,7 +48,7 @@ pub view Timeline() {
       min="0"
       max={clock.last_minute}
       value={@now}
-      on.input={desk.go_to(value)}
+      on.input={player.go_to(value)}
     />
   </div>
 }

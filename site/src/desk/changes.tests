@@ -1,6 +1,6 @@
 import test_tabs { BrowserTab, css, open_tab, wait }
-import ./clock { at }
-import ./helpers { saved_changes, slide_to, start_override, text_of, time_shown }
+import ../clock { at }
+import ../helpers { saved_changes, slide_to, start_override, text_of, time_shown }
 
 with test_tabs
 
