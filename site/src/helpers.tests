@@ -61,12 +61,6 @@ pub fn saved_changes(until: Minute) -> List<Text> {
   changes
 }
 
-pub const refusal =
-  "Your saved week couldn't be read, so this is a fresh one, without your changes."
-
-pub const partial_loss =
-  "Some of your saved changes couldn't be read, so this week is without them."
-
 // Every toast and notice that's showing, whatever it says.
 pub fn warnings(tab: BrowserTab) -> List<Text> {
   tab.texts(css(".toast, #notices > *")).map(text => text.replace(" ×", "").replace(" Dismiss", ""))

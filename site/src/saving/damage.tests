@@ -1,17 +1,21 @@
-// What the grower is told of a save that can't be read, and what becomes of it. The "old save" is
-// the text in which older versions of the page kept the week.
+// What the grower is told of a save that can't be read, and what becomes of it.
 import json
 import random
-import test_tabs { BrowserTab, css, open_blank_tab, open_tab }
-import ./clock
-import ./saving/formats { SavedAction }
-import ./world/greenhouse { Event }
-import ./helpers {
-  changes_shown, chosen_bay, enter_limits, partial_loss, refusal, saved_changes, slide_to, text_of,
+import test_tabs { BrowserTab, css, open_blank_tab, open_tab, wait }
+import ../clock
+import ../control/overrides { Override }
+import ../world/greenhouse { Event }
+import ./formats { SavedAction }
+import ../helpers {
+  Store, changes_shown, chosen_bay, enter_limits, saved_changes, slide_to, store_altered, text_of,
   time_shown, warnings,
 }
 
 with test_tabs
+
+const refusal = "Your saved week couldn't be read, so this is a fresh one, without your changes."
+
+const partial_loss = "Some of your saved changes couldn't be read, so this week is without them."
 
 const out_of_range = `{"actions":[{"minute":660,"crop":"tomatoes","change":{"override":["heat",{"level":35,"until":10800}]}}]}`
 
@@ -24,6 +28,73 @@ fn open_with(old_save: Str) -> BrowserTab {
   tab.store(:local, "greenhouse", old_save)
   tab.visit("/")
   tab
+}
+
+test "a first visit has no message, and nor has a sound save, even with a damaged bookmark" {
+  tab = open_tab("/")
+  expect warnings(tab).is_empty()
+  tab.click("Jam vent")
+  tab.store(:local, "greenhouse-bookmark", "nonsense")
+  tab.reload()
+  expect tab.is_visible("Free vent") and warnings(tab).is_empty()
+}
+
+test "a damaged save opens a fresh week, with a message that stays" {
+  tab = open_tab("/")
+  for damaged in ["nonsense", "", "null", `{"now": 99999, "crop": "lettuce"}`] {
+    tab.store(:local, "greenhouse", damaged)
+    tab.store(:local, "greenhouse-bookmark", damaged)
+    tab.reload()
+    wait(1m)
+    expect time_shown(tab) == "Monday 11:00" and warnings(tab) == [refusal]
+  }
+
+  tab.click("Jam vent")
+  tab.reload()
+  expect tab.is_visible("Free vent") and warnings(tab).is_empty()
+}
+
+test "a change that can't be read is reported at once, and the others are kept" {
+  tab = open_tab("/")
+  tab.click("Jam vent")
+  tab.store_file("greenhouse-actions/damaged", "nonsense".bytes)
+  expect warnings(tab) == [partial_loss]
+  tab.reload()
+  expect tab.is_visible("Free vent") and warnings(tab) == [partial_loss]
+  tab.click("Freeze sensor A")
+  tab.reload()
+  expect tab.is_visible("Free vent") and warnings(tab).is_empty()
+}
+
+test "a save that's damaged from outside doesn't empty the week that's open" {
+  tab = open_tab("/")
+  tab.click("Jam vent")
+  tab.store(:local, "greenhouse", "nonsense")
+  expect tab.is_visible("Free vent") and warnings(tab).is_empty()
+}
+
+const heating = Event {
+  minute: 660,
+  crop: :tomatoes,
+  change: :override(:heat, Override { level: 35, until: 720 }),
+}
+
+test "a saved override whose level is out of range isn't run" {
+  (tab, store) = (open_tab("/"), each(Store.old_save, :records))
+  for (level, shown) in [("100", "100%"), ("101", "Off"), ("-1", "Off")] {
+    store_altered(tab, store, heating, "35", level)
+    expect text_of(tab, ".device-heat .level") == shown
+    expect warnings(tab).join(" | ") == if shown == "Off" { refusal } else { "" }
+  }
+}
+
+test "a saved override that would end after the week isn't run" {
+  (tab, store) = (open_tab("/"), each(Store.old_save, :records))
+  for (until, shown) in [("10079", "35%"), ("10080", "Off"), ("10800", "Off")] {
+    store_altered(tab, store, heating, "720", until)
+    expect text_of(tab, ".device-heat .level") == shown
+    expect warnings(tab).join(" | ") == if shown == "Off" { refusal } else { "" }
+  }
 }
 
 test "a change clears away an old save that can't be read" {
