@@ -3,7 +3,7 @@ import ./clock
 import ./control/controller { Decision }
 import ./control/dew
 import ./control/equipment { Device }
-import ./control/least_run { least_minutes }
+import ./control/misting { least_minutes }
 import ./control/outdoors { high_wind }
 import ./control/plan { Reason, Situation }
 import ./control/stillness { Stillness, stuck_minutes }

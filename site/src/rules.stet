@@ -245,10 +245,10 @@ pub proof fn mist_runs_for_a_quarter_of_an_hour(week: Week, crop: Crop, minute: 
   least_run_is_true(week, crop, minute - 1)
 }
 
-// The mist is the plan's, to which mist that was finishing or waiting is off. But a run that the
-// plan would stop within 15 minutes is finished gently, and one that it would start after a guess
+// The mist follows the usual rules, to which mist that was finishing or waiting is off. But a run
+// that they'd stop within 15 minutes is finished gently, and one that they'd start after a guess
 // waits for the all clear. Each says when that ends.
-pub proof fn only_a_short_run_is_finished(week: Week, crop: Crop, minute: Minute) {
+pub proof fn mist_is_usual_unless_it_finishes_or_waits(week: Week, crop: Crop, minute: Minute) {
   spec bay = bay_at(week, crop, minute)
   spec earlier = chosen_at(week, crop, minute - 1)
   spec judged = if earlier.mist.reason is :finishing(_) | :waiting(_) {
@@ -478,7 +478,7 @@ proof fn wait_is_true(week: Week, crop: Crop, minute: Minute, length: Int) {
 
   require minute <= week.now and 0 <= length <= 30
 
-  claim (alert == :guessing or (alert is :waiting(minutes) and minutes < length))
+  claim (alert == :guessing or (alert is :clearing(minutes_gone) and minutes_gone < length))
     == any earlier in minute - length..=minute { guesses_at(week, crop, earlier) }
 
   memory_is_the_bays_own(week, crop, minute)

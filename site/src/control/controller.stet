@@ -4,7 +4,7 @@ import ./crops { Crop }
 import ./dew
 import ./equipment { Device, PerDevice }
 import ./guess_alert { GuessAlert }
-import ./least_run { LeastRun }
+import ./misting { LeastRun }
 import ./outdoors { Outdoors }
 import ./overrides { Overrides, in_force }
 import ./plan { Choice, Plan, Situation }
@@ -74,8 +74,7 @@ pub type Decision {
 
 pub fn decide(inputs: Inputs, memory: Memory) -> Decision {
   spec watch = result.situation.dew
-  spec planned = plan.make(result.situation, memory.wanted)
-  spec usual = result.guess_alert.mist(inputs.minute, planned.mist)
+  spec usual = plan.make(result.situation, memory.wanted)
 
   claim result.inputs == inputs
 
@@ -85,11 +84,13 @@ pub fn decide(inputs: Inputs, memory: Memory) -> Decision {
   claim result.stillness == memory.stillness.next(inputs.readings, result.vote)
   claim watch
     == dew.watch(memory.risk, memory.leaf, result.situation.air, inputs.outdoors, memory.shade)
-  claim result.least_run == memory.least_run.next(inputs.minute, usual, memory.wanted.mist)
+  claim result.least_run
+    == memory.least_run.next(inputs.minute, memory.wanted.mist, result.wanted.mist)
   claim result.wanted == PerDevice {
-    ..planned,
-    mist: result.least_run.mist(
-      inputs.minute, usual, memory.wanted.mist, result.situation, result.guess_alert,
+    ..usual,
+    mist: misting.choose(
+      inputs.minute, usual.mist, memory.wanted.mist, memory.least_run, result.guess_alert,
+      watch.risk,
     ),
   }
 
@@ -121,10 +122,11 @@ pub fn decide(inputs: Inputs, memory: Memory) -> Decision {
   }
 
   alert = memory.guess_alert.next(situation.is_guessing())
-  var wanted = plan.make(situation, memory.wanted)
-  wanted.mist = alert.mist(inputs.minute, wanted.mist)
-  run = memory.least_run.next(inputs.minute, wanted.mist, memory.wanted.mist)
-  wanted.mist = run.mist(inputs.minute, wanted.mist, memory.wanted.mist, situation, alert)
+  usual = plan.make(situation, memory.wanted)
+  mist = misting.choose(
+    inputs.minute, usual.mist, memory.wanted.mist, memory.least_run, alert, situation.dew.risk,
+  )
+  wanted = PerDevice { ..usual, mist }
 
   var orders = PerDevice {
     heat: inputs.override_or(:heat, wanted.heat),
@@ -141,7 +143,7 @@ pub fn decide(inputs: Inputs, memory: Memory) -> Decision {
     stillness,
     situation,
     wanted,
-    least_run: run,
+    least_run: memory.least_run.next(inputs.minute, memory.wanted.mist, mist),
     orders,
     guess_alert: alert,
   }

@@ -1,4 +1,6 @@
-// What the controller would like each device to do, before overrides and safety locks have a say.
+// The controller's usual rules: what it would like each device to do, before overrides and safety
+// locks have a say. misting.stet makes two exceptions for the mist.
+//
 // A device that's running carries on past the point where it started, so that it doesn't chatter.
 import ../clock { Minute }
 import ../units { Percent, Tenths }

@@ -123,6 +123,27 @@ test "a least run can end after the week does" {
     .starts_with("It's finishing its least run, which ends at 00:06 next Monday.")
 }
 
+fn saturday(hours: Int, minutes: Int) -> Minute { at(:saturday, hours, minutes: minutes) }
+
+fn splitting_vote(until: Minute) -> Week {
+  Week(until, [Event { minute: at(:monday, 11), crop: :lettuce, change: :freeze(:c) }])
+}
+
+test "a vote that keeps splitting leaves the mist off until its all clear" {
+  week = splitting_vote(saturday(19, 55))
+  expect mist(week, :lettuce, saturday(16, 14), week.now - 1) == "16:14 0%"
+  expect [saturday(16, 13), week.now].all(minute => week.at(minute).bay(:lettuce).running.mist > 0)
+  expect explain.choice(week.at(saturday(16, 15)).bay(:lettuce), :mist)
+    == "It would mist, but it's waiting until Sat 16:45, for the all clear after its last guess. Short bursts wear out the pump."
+}
+
+test "an override can still mist during the wait" {
+  var week = splitting_vote(saturday(16, 20))
+  week.act(:lettuce, :override(:mist, Override { level: 100, until: saturday(16, 25) }))
+  week.go_to(saturday(16, 44))
+  expect mist(week, :lettuce, saturday(16, 14), week.now) == "16:14 0%, 16:20 100%, 16:25 0%"
+}
+
 // The rest of this file gives the tomatoes' controller made-up readings. Its sensors are `spread`
 // degrees apart.
 table Air      | temperature: Tenths | humidity: Tenths | spread: Tenths {
@@ -223,7 +244,7 @@ test "the controller agrees with a plain reading of the rules" (spells: List<(Ai
   for decision in decisions(spells.map(((air, length)) => (air, Int(length)))) {
     situation = decision.situation
 
-    // These are the rules as they were, to which mist that's only finishing is off.
+    // These are the usual rules, to which mist that's finishing or waiting is off.
     usual = plan.make(situation, usual)
     if situation.is_split or situation.has_stuck_pair { all_clear = decision.inputs.minute + 31 }
     is_waiting = usual.mist.level > 0 and decision.inputs.minute < all_clear
@@ -245,25 +266,4 @@ test "the controller agrees with a plain reading of the rules" (spells: List<(Ai
 
     expect decision.wanted == PerDevice { ..usual, mist: expected }
   }
-}
-
-fn saturday(hours: Int, minutes: Int) -> Minute { at(:saturday, hours, minutes: minutes) }
-
-fn splitting_vote(until: Minute) -> Week {
-  Week(until, [Event { minute: at(:monday, 11), crop: :lettuce, change: :freeze(:c) }])
-}
-
-test "a vote that keeps splitting leaves the mist off until its all clear" {
-  week = splitting_vote(saturday(19, 55))
-  expect mist(week, :lettuce, saturday(16, 14), week.now - 1) == "16:14 0%"
-  expect [saturday(16, 13), week.now].all(minute => week.at(minute).bay(:lettuce).running.mist > 0)
-  expect explain.choice(week.at(saturday(16, 15)).bay(:lettuce), :mist)
-    == "It would mist, but it's waiting until Sat 16:45, for the all clear after its last guess. Short bursts wear out the pump."
-}
-
-test "an override can still mist during the wait" {
-  var week = splitting_vote(saturday(16, 20))
-  week.act(:lettuce, :override(:mist, Override { level: 100, until: saturday(16, 25) }))
-  week.go_to(saturday(16, 44))
-  expect mist(week, :lettuce, saturday(16, 14), week.now) == "16:14 0%, 16:20 100%, 16:25 0%"
 }
