@@ -1,5 +1,5 @@
 // The rules of the alarms, proved of any Week that the page could hold. Nothing here runs.
-import ./alarms/alarm { Alarm, Monitor, Request, Trouble }
+import ./alarms/alarm { Alarm, Finding, Monitor, Request, Trouble }
 import ./alarms/limits { Limits, first_limits }
 import ./clock { Minute }
 import ./control/crops { Crop }
@@ -32,9 +32,7 @@ spec fn temperature_at(week: Week, crop: Crop, trouble: Trouble, minute: Int) ->
   require 0 <= minute <= week.now
 
   bay = week.at(minute).bay(crop)
-  if trouble is :guessing | :left_out or not bay.decision.situation.is_guessing() {
-    return bay.belief().temperature
-  }
+  if not bay.decision.situation.is_guessing() { return bay.belief().temperature }
 
   (a, b, c) =
     (bay.reading(:a).temperature, bay.reading(:b).temperature, bay.reading(:c).temperature)
@@ -88,9 +86,9 @@ pub proof fn fifteen_bad_minutes_raise_an_alarm(
 
   claim (alarm_at(week, crop, trouble, minute) is not none) == (all_bad or (stood and any_bad))
 
-  monitor_carries_on(week, crop, trouble, minute)
-  counts_are_true(week, crop, trouble, minute, 15)
-  counts_are_true(week, crop, trouble, minute, 30)
+  alarms_carry_on(week, crop, minute)
+  minutes_toward_are_true(week, crop, trouble, minute, 15)
+  minutes_within_are_true(week, crop, trouble, minute, 30)
 }
 
 pub proof fn guessing_alarm_is_the_alert(week: Week, crop: Crop, minute: Minute) {
@@ -99,7 +97,7 @@ pub proof fn guessing_alarm_is_the_alert(week: Week, crop: Crop, minute: Minute)
   claim (alarm_at(week, crop, :guessing, minute) is not none)
     == week.at(minute).bay(crop).has_guess_alert()
 
-  monitor_carries_on(week, crop, :guessing, minute)
+  alarms_carry_on(week, crop, minute)
 }
 
 spec fn has_sensor_out(week: Week, crop: Crop, minute: Int) -> Bool {
@@ -115,7 +113,8 @@ pub proof fn four_hours_out_raise_an_alarm(week: Week, crop: Crop, minute: Minut
   claim (alarm_at(week, crop, :left_out, minute) is not none)
     == every earlier in minute - 239..=minute { has_sensor_out(week, crop, earlier) }
 
-  minutes_out_are_true(week, crop, minute, 240)
+  alarms_carry_on(week, crop, minute)
+  minutes_toward_are_true(week, crop, :left_out, minute, 240)
 }
 
 // A bay never has a sensor left out for four hours without an alarm, whichever sensors they are.
@@ -216,57 +215,62 @@ pub proof fn ringing_starts_when_due(week: Week, crop: Crop, trouble: Trouble, m
 
 proof fn monitor_carries_on(week: Week, crop: Crop, trouble: Trouble, minute: Minute) {
   spec before = monitor_at(week, crop, trouble, minute - 1)
-  spec decision = week.at(minute).bay(crop).decision
-  spec set = limits_at(week, crop, minute)
   spec requests = requests_at(minute, crop, week.actions)
+  spec finding = Finding {
+    minute,
+    crop,
+    trouble,
+    stands: alarm_at(week, crop, trouble, minute) is not none,
+    temperature: if trouble is :cold | :hot { some(temperature_at(week, crop, trouble, minute)) } else { none },
+  }
 
   require minute <= week.now
 
   claim requests_at(minute, crop, week.actions) returns _
-  claim before.next(trouble, minute, decision, set, requests) returns _
-  claim identical(
-    monitor_at(week, crop, trouble, minute),
-    before.next(trouble, minute, decision, set, requests),
-  )
+  claim before.next(finding, requests) returns _
+  claim identical(monitor_at(week, crop, trouble, minute), before.next(finding, requests))
 
   alarms_carry_on(week, crop, minute)
 }
 
-proof fn counts_are_true(week: Week, crop: Crop, trouble: Trouble, minute: Minute, length: Int) {
-  spec monitor = monitor_at(week, crop, trouble, minute)
+// Whether this minute counts toward raising the alarm.
+spec fn counts_toward(week: Week, crop: Crop, trouble: Trouble, minute: Int) -> Bool {
+  require minute <= week.now
 
-  require minute <= week.now and length >= 1 and trouble is :cold | :hot
-
-  claim monitor.minutes_beyond >= 0 and 0 <= monitor.minutes_within <= minute + 1
-  claim monitor.alarm is none or monitor.minutes_within <= minute
-  claim (monitor.minutes_beyond >= length)
-    == every earlier in minute + 1 - length..=minute { is_bad(week, crop, trouble, earlier) }
-  claim (monitor.minutes_within < min(length, minute + 1))
-    == any earlier in minute + 1 - length..=minute { is_bad(week, crop, trouble, earlier) }
-
-  monitor_carries_on(week, crop, trouble, minute)
-  prove is_bad(week, crop, trouble, minute) == (monitor.minutes_within == 0) by {
-    if minute > 0 { counts_are_true(week, crop, trouble, minute - 1, 1) }
-  }
-
-  if minute > 0 {
-    counts_are_true(week, crop, trouble, minute - 1, max(1, length - 1))
-  }
+  if trouble == :left_out { has_sensor_out(week, crop, minute) } else { is_bad(week, crop, trouble, minute) }
 }
 
-proof fn minutes_out_are_true(week: Week, crop: Crop, minute: Minute, length: Int) {
-  spec count = monitor_at(week, crop, :left_out, minute).minutes_beyond
+proof fn minutes_toward_are_true(week: Week, crop: Crop, trouble: Trouble, minute: Minute, length: Int) {
+  spec watches = week.board_at(minute).bay(crop)
+  spec count = match trouble {
+    :cold => watches.cold.minutes_beyond
+    :hot => watches.hot.minutes_beyond
+    else => watches.left_out.minutes_out
+  }
 
-  require minute <= week.now and length >= 1
+  require minute <= week.now and length >= 1 and trouble != :guessing
 
   claim count >= 0
   claim (count >= length)
-    == every earlier in minute + 1 - length..=minute { has_sensor_out(week, crop, earlier) }
+    == every earlier in minute + 1 - length..=minute { counts_toward(week, crop, trouble, earlier) }
 
-  monitor_carries_on(week, crop, :left_out, minute)
-  if minute > 0 {
-    minutes_out_are_true(week, crop, minute - 1, max(1, length - 1))
-  }
+  alarms_carry_on(week, crop, minute)
+  if minute > 0 { minutes_toward_are_true(week, crop, trouble, minute - 1, max(1, length - 1)) }
+}
+
+proof fn minutes_within_are_true(week: Week, crop: Crop, trouble: Trouble, minute: Minute, length: Int) {
+  spec watches = week.board_at(minute).bay(crop)
+  spec watch = if trouble == :cold { watches.cold } else { watches.hot }
+
+  require minute <= week.now and length >= 1 and trouble is :cold | :hot
+
+  claim 0 <= watch.minutes_within <= minute + 1
+  claim watch.monitor.alarm is none or watch.minutes_within <= minute
+  claim (watch.minutes_within < min(length, minute + 1))
+    == any earlier in minute + 1 - length..=minute { is_bad(week, crop, trouble, earlier) }
+
+  alarms_carry_on(week, crop, minute)
+  if minute > 0 { minutes_within_are_true(week, crop, trouble, minute - 1, max(1, length - 1)) }
 }
 
 proof fn quiet_is_true(week: Week, crop: Crop, trouble: Trouble, minute: Minute) {
@@ -282,7 +286,7 @@ proof fn quiet_is_true(week: Week, crop: Crop, trouble: Trouble, minute: Minute)
 
   claim if monitor.alarm?.quiet is some(quiet) {
     monitor.last_cleared <= quiet.since <= minute < quiet.since + 240
-      and quiet.temperature == temperature_at(week, crop, trouble, quiet.since)
+      and if trouble is :cold | :hot { quiet.temperature == temperature_at(week, crop, trouble, quiet.since) }
   }
 
   monitor_carries_on(week, crop, trouble, minute)

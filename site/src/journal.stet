@@ -1,7 +1,8 @@
 // What's worth writing down about a minute, found by comparing it with the one before.
-import ./alarms/alarm { Alarm, Trouble, minutes_out_to_raise, minutes_to_clear, quiet_minutes }
+import ./alarms/alarm { Alarm, Quiet, Trouble, quiet_minutes }
 import ./alarms/board { Board }
 import ./alarms/limits { Limits }
+import ./alarms/watches { Side, minutes_out_to_raise, minutes_to_clear }
 import ./clock { Minute }
 import ./control/crops { Crop }
 import ./control/equipment { Device }
@@ -163,15 +164,23 @@ fn vote_notes(before: Bay, now: Bay) -> List<Note> {
 }
 
 fn ringing_text(earlier: Alarm?, ringing: Alarm, bay: Bay, limits: Limits) -> Text {
-  trouble = ringing.trouble
-  quiet = earlier?.quiet else {
-    return match trouble {
-      :cold | :hot => "{trouble.label}, {figures(trouble, bay, limits)}"
-      :guessing => explain.guess(bay.decision)
-      :left_out => "The bay has had a sensor left out for {clock.duration_text(minutes_out_to_raise)}. {doubt(bay)}"
-    }
+  match earlier?.quiet {
+    none => first_ring_text(ringing.trouble, bay, limits)
+    some(quiet) => later_ring_text(ringing, quiet, bay, limits)
   }
+}
 
+fn first_ring_text(trouble: Trouble, bay: Bay, limits: Limits) -> Text {
+  match trouble {
+    :cold => "Too cold, {temperature_against_limit(:cold, bay, limits)}"
+    :hot => "Too hot, {temperature_against_limit(:hot, bay, limits)}"
+    :guessing => explain.guess(bay.decision)
+    :left_out => "The bay has had a sensor left out for {clock.duration_text(minutes_out_to_raise)}. {which_sensor_is_out(bay)}"
+  }
+}
+
+fn later_ring_text(ringing: Alarm, quiet: Quiet, bay: Bay, limits: Limits) -> Text {
+  trouble = ringing.trouble
   again: Text = if ringing.rang == quiet.until() {
     "The {trouble.word} alarm still stands after {clock.duration_text(quiet_minutes)}, and rings again"
   } else {
@@ -179,22 +188,22 @@ fn ringing_text(earlier: Alarm?, ringing: Alarm, bay: Bay, limits: Limits) -> Te
   }
 
   match trouble {
-    :cold | :hot => "{again}, {figures(trouble, bay, limits)}"
+    :cold => "{again}, {temperature_against_limit(:cold, bay, limits)}"
+    :hot => "{again}, {temperature_against_limit(:hot, bay, limits)}"
     :guessing => "{again}."
-    :left_out => "{again}. {doubt(bay)}"
+    :left_out => "{again}. {which_sensor_is_out(bay)}"
   }
 }
 
-fn doubt(bay: Bay) -> Text {
+fn which_sensor_is_out(bay: Bay) -> Text {
   sensor = bay.decision.vote.left_out else panic("this alarm stands only while a sensor is out")
   (left, right) = sensor.neighbors()
   "Sensor {sensor.letter()} is out, and either it's wrong or {left.letter()} and {right.letter()} both are."
 }
 
-fn figures(trouble: Trouble, bay: Bay, limits: Limits) -> Text {
-  temperature = trouble.temperature(bay.decision)
-  limit = if trouble == :cold { limits.low } else { limits.high }
-  text = "at {temperature} °C against a limit of {limit} °C."
+fn temperature_against_limit(side: Side, bay: Bay, limits: Limits) -> Text {
+  temperature = side.temperature(bay.decision)
+  text = "at {temperature} °C against a limit of {side.limit(limits)} °C."
   if not bay.decision.situation.is_guessing() { return text }
   sensor = Sensor.all.first_where(one => bay.reading(one).temperature == temperature)
     else panic("in a guess, an alarm goes by one sensor")

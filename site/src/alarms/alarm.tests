@@ -12,7 +12,7 @@ fn history(week: Week) -> List<Text> {
         ended = week.board_at(minute - 1).alarm(crop, trouble) else continue
         if week.board_at(minute).alarm(crop, trouble) is not none { continue }
         text = "{crop.name} {trouble.word}, {clock.stamp(ended.raised)} to {clock.stamp(minute)}"
-        found.push(if trouble is :cold | :hot { "{text}, {ended.worst}" } else { text })
+        found.push(if ended.worst is some(worst) { "{text}, {worst}" } else { text })
       }
     }
   }

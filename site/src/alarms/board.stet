@@ -4,23 +4,24 @@ import ../control/controller { Decision }
 import ../control/crops { Crop }
 import ./alarm { Alarm, Monitor, Request, Trouble }
 import ./limits { Limits, first_limits }
+import ./watches { GuessWatch, SensorWatch, TemperatureWatch }
 
 pub data BayAlarms {
   limits: Limits,
-  cold: Monitor = Monitor {},
-  hot: Monitor = Monitor {},
-  guessing: Monitor = Monitor {},
-  left_out: Monitor = Monitor {},
+  cold: TemperatureWatch = TemperatureWatch {},
+  hot: TemperatureWatch = TemperatureWatch {},
+  guessing: GuessWatch = GuessWatch {},
+  left_out: SensorWatch = SensorWatch {},
 }
 
 pub fn BayAlarms.new(crop: Crop) -> BayAlarms { BayAlarms { limits: first_limits(crop) } }
 
 pub fn BayAlarms.monitor(self, trouble: Trouble) -> Monitor {
   match trouble {
-    :cold => @cold
-    :hot => @hot
-    :guessing => @guessing
-    :left_out => @left_out
+    :cold => @cold.monitor
+    :hot => @hot.monitor
+    :guessing => @guessing.monitor
+    :left_out => @left_out.monitor
   }
 }
 
@@ -35,8 +36,8 @@ pub fn BayAlarms.next(self, minute: Minute, decision: Decision, requests: [Reque
     limits,
     cold: @cold.next(:cold, minute, decision, limits, requests),
     hot: @hot.next(:hot, minute, decision, limits, requests),
-    guessing: @guessing.next(:guessing, minute, decision, limits, requests),
-    left_out: @left_out.next(:left_out, minute, decision, limits, requests),
+    guessing: @guessing.next(minute, decision, requests),
+    left_out: @left_out.next(minute, decision, requests),
   }
 }
 

@@ -70,7 +70,7 @@ view AlarmRow(shown: Alarm) {
     <p class="about">
       <b>{shown.title()}</b>
       <span>"Raised {clock.stamp(shown.raised)}"</span>
-      if shown.trouble is :cold | :hot { <span>"Worst {shown.worst} °C"</span> }
+      if shown.worst is some(worst) { <span>"Worst {worst} °C"</span> }
       <span class="state">
         if shown.quiet is some(quiet) {
           "Quiet until {clock.end_stamp(quiet.until())}"
