@@ -1,12 +1,15 @@
 // The week as far as it has been played. Every minute is kept, so the clock can go back to any.
 import ./alarms/alarm { Alarm, Request, Trouble }
-import ./alarms/board { BayAlarms, Board }
+import ./alarms/board { Board }
 import ./clock { Minute }
-import ./control/controller { Memory }
 import ./control/crops { Crop }
 import ./journal { Entry }
-import ./world/bay { Change, Setup }
-import ./world/greenhouse { Event, Greenhouse, comes_from, mishaps }
+import ./rules/played {
+  acting_keeps_earlier_events, agree_at, is_played_from, is_watched, notes_each_ring,
+  past_is_still_played, past_is_still_watched,
+}
+import ./world/bay { Change }
+import ./world/greenhouse { Event, Greenhouse, mishaps }
 
 pub type Week {
   pub readonly now: Minute,
@@ -253,182 +256,6 @@ pub fn events_at(minute: Int, actions: [Event]) -> List<Event> {
   physical_at(minute, mishaps()) + physical_at(minute, actions)
 }
 
-fn physical_at(minute: Int, events: [Event]) -> List<Event> {
+internal fn physical_at(minute: Int, events: [Event]) -> List<Event> {
   events.filter(event => event.minute == minute).filter(event => event.change is not :alarms(_))
-}
-
-// Whether each minute is what its events make of the one before. The physics isn't proved free of
-// panics, so this has to say that the calls return.
-spec fn is_played_from(minutes: [Frozen<Greenhouse>], actions: [Event]) -> Bool {
-  every minute in 0..minutes.size {
-    events_at(minute, actions) returns _
-      and if minute == 0 {
-        is_first(minutes[0].value, events_at(0, actions))
-      } else {
-        is_next(minutes[minute - 1].value, minutes[minute].value, events_at(minute, actions))
-      }
-  }
-}
-
-spec fn is_first(house: Greenhouse, events: [Event]) -> Bool {
-  Greenhouse(events) returns _ and identical(house, Greenhouse(events))
-}
-
-spec fn is_next(before: Greenhouse, after: Greenhouse, events: [Event]) -> Bool {
-  before.minute < clock.last_minute
-    and before.next(events) returns _
-    and identical(after, before.next(events))
-}
-
-// Whether each minute's alarms are what its decisions and requests make of those of the one before.
-spec fn is_watched(
-  boards: [Frozen<Board>],
-  minutes: [Frozen<Greenhouse>],
-  actions: [Event],
-) -> Bool {
-  boards.size == minutes.size and every minute in 0..minutes.size {
-    every crop: Crop {
-      requests_at(minute, crop, actions) returns _
-        and boards[minute].bay(crop).follows(
-          if minute == 0 { BayAlarms(crop) } else { boards[minute - 1].bay(crop) },
-          minutes[minute].minute,
-          minutes[minute].bay(crop).decision,
-          requests_at(minute, crop, actions),
-        )
-    }
-  }
-}
-
-spec fn notes_each_ring(entries: [Entry], boards: [Frozen<Board>]) -> Bool {
-  every minute in 0..boards.size {
-    every crop: Crop {
-      every trouble: Trouble {
-        if boards[minute].alarm(crop, trouble)?.rang == minute {
-          journal.has_alert(entries, crop, minute)
-        }
-      }
-    }
-  }
-}
-
-spec fn agree_at(minute: Int, one: [Event], other: [Event]) -> Bool {
-  identical(
-    one.filter(event => event.minute == minute),
-    other.filter(event => event.minute == minute),
-  )
-}
-
-proof fn past_is_still_played(
-  minutes: [Frozen<Greenhouse>],
-  now: Minute,
-  before: [Event],
-  after: [Event],
-) {
-  require now < minutes.size and is_played_from(minutes, before)
-  require every minute in 0..now { agree_at(minute, after, before) }
-  claim is_played_from(minutes[..now], after)
-
-  prove every minute in 0..now {
-    events_at(minute, after) returns _
-      and identical(events_at(minute, after), events_at(minute, before))
-  }
-}
-
-proof fn past_is_still_watched(
-  boards: [Frozen<Board>],
-  minutes: [Frozen<Greenhouse>],
-  now: Minute,
-  before: [Event],
-  after: [Event],
-) {
-  require now < minutes.size and is_watched(boards, minutes, before)
-  require every minute in 0..now { agree_at(minute, after, before) }
-  claim is_watched(boards[..now], minutes[..now], after)
-
-  prove every minute in 0..now {
-    every crop: Crop {
-      requests_at(minute, crop, after) returns _
-        and identical(requests_at(minute, crop, after), requests_at(minute, crop, before))
-    }
-  }
-}
-
-proof fn acting_keeps_earlier_events(actions: [Event], added: Event, minute: Int) {
-  spec kept = actions.filter(action => action.minute <= added.minute)
-
-  require minute < added.minute
-
-  claim identical(
-    (kept + [added]).filter(event => event.minute == minute),
-    actions.filter(event => event.minute == minute),
-  )
-  claim identical(
-    (actions + [added]).filter(event => event.minute == minute),
-    actions.filter(event => event.minute == minute),
-  )
-}
-
-// The same actions always give the same week, however its clock was moved. Saving and going back
-// both depend on this.
-pub proof fn same_actions_give_the_same_week(one: Week, other: Week, minute: Minute) {
-  require identical(one.actions, other.actions)
-  require minute <= one.now and minute <= other.now
-  claim identical(one.at(minute), other.at(minute))
-  claim every crop: Crop {
-    identical(one.board_at(minute).bay(crop), other.board_at(minute).bay(crop))
-  }
-
-  if minute > 0 { same_actions_give_the_same_week(one, other, minute - 1) }
-}
-
-// Two weeks that differ only in their limits and acknowledgments have the same greenhouse, and so
-// the same devices, climate and scores.
-pub proof fn alarms_change_no_device(one: Week, other: Week, minute: Minute) {
-  require identical(without_alarms(one.actions), without_alarms(other.actions))
-  require minute <= one.now and minute <= other.now
-  claim identical(one.at(minute), other.at(minute))
-
-  alarms_are_no_events(one.actions, minute)
-  alarms_are_no_events(other.actions, minute)
-  if minute > 0 { alarms_change_no_device(one, other, minute - 1) }
-}
-
-spec fn without_alarms(actions: [Event]) -> [Event] {
-  actions.filter(action => action.change is not :alarms(_))
-}
-
-proof fn alarms_are_no_events(actions: [Event], minute: Int) {
-  claim identical(
-    events_at(minute, actions)[..],
-    physical_at(minute, mishaps())
-      + without_alarms(actions).filter(event => event.minute == minute),
-  )
-}
-
-// Each bay starts afresh, and then carries on from itself. The proofs in rules.stet build on these.
-pub proof fn bay_starts_afresh(week: Week, crop: Crop) {
-  claim comes_from(week.at(0).bay(crop), Setup {}, Memory {}, events_at(0, week.actions))
-}
-
-pub proof fn bay_carries_on(week: Week, crop: Crop, minute: Minute) {
-  spec before = week.at(minute - 1).bay(crop)
-  spec events = events_at(minute, week.actions)
-
-  require 0 < minute <= week.now
-
-  claim comes_from(week.at(minute).bay(crop), before.setup, before.decision.memory(), events)
-}
-
-pub proof fn alarms_carry_on(week: Week, crop: Crop, minute: Minute) {
-  require minute <= week.now
-
-  claim requests_at(minute, crop, week.actions) returns _
-  claim week.board_at(minute)
-    .bay(crop)
-    .follows(
-      if minute == 0 { BayAlarms(crop) } else { week.board_at(minute - 1).bay(crop) },
-      minute,
-      week.at(minute).bay(crop).decision,
-      requests_at(minute, crop, week.actions),
-    )
 }

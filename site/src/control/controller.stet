@@ -60,11 +60,8 @@ pub type Decision {
       }
     }
   }
-  // The controller adds no water on a guess, and never guesses without an alert.
-  claim if @situation.is_split or @situation.has_stuck_pair {
-    @wanted.mist.level == 0 and @guess_alert != :clear
-  }
-  // Nor does it until that alert's all clear.
+  // The controller never guesses without an alert, and adds no water until that alert's all clear.
+  claim if @situation.is_split or @situation.has_stuck_pair { @guess_alert != :clear }
   claim if @guess_alert != :clear { @wanted.mist.level == 0 }
   // Mist is off in a flagged bay, and so is off whenever the leaves seem to be near the dew point.
   claim if @situation.dew.risk == :flagged { @orders.mist.level == 0 }
