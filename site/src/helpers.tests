@@ -6,6 +6,7 @@ import ./alarms/limits { Limits }
 import ./clock { Day, Minute }
 import ./control/crops { Crop }
 import ./saving/formats { OldSave, SavedAction }
+import ./journal { Entry }
 import ./week { Week }
 import ./world/greenhouse { Event }
 
@@ -92,4 +93,12 @@ pub fn set_limits(edit week: Week, crop: Crop, low: Int, high: Int) {
 pub fn acknowledge(edit week: Week, crop: Crop, trouble: Trouble) {
   raised = week.board_at(week.now).alarm(crop, trouble)?.raised else panic("no such alarm stands")
   week.act(crop, :alarms(:acknowledge(trouble, raised)))
+}
+
+const alarm_words: List<Text> = ["alarm", "limit", "Too ", "guessing", "left out"]
+
+// The journal's entries about the alarms and their limits. An entry doesn't say what it's about, so
+// this goes by its words.
+pub fn entries_about_alarms(week: Week) -> List<Entry> {
+  week.entries_so_far().filter(entry => alarm_words.any(words => entry.text.contains(words)))
 }

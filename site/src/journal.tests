@@ -1,11 +1,11 @@
 import ./clock { at }
 import ./control/voting { Sensor }
 import ./experiments
-import ./helpers { acknowledge, set_limits }
+import ./helpers { acknowledge, entries_about_alarms, set_limits }
 import ./week { Week }
 
 fn guess_entries(week: Week) -> List<(Text, Crop?, Kind)> {
-  week.entries_so_far()
+  entries_about_alarms(week)
     .filter(entry => entry.text.contains("guessing"))
     .map(entry => (clock.stamp(entry.minute), entry.crop, entry.kind))
 }
@@ -14,13 +14,10 @@ fn is_guessing(week: Week, crop: Crop, minute: Int) -> Bool {
   week.at(minute).bay(crop).decision.situation.is_guessing()
 }
 
-fn fool_the_vote(until: Minute) -> Week { Week(until, experiments.all[0].actions()) }
+fn fool_the_vote(until: Minute) -> Week { Week(until, experiments.fool_the_vote.actions()) }
 
-test "left alone, the controller never guesses, and the mold is as it was" {
-  week = Week(clock.last_minute, [])
-  expect guess_entries(week).is_empty()
-  expect Crop.all.map(crop => week.at(week.now).bay(crop).truth.climate.mold.to_fixed(1))
-    == ["1.3", "3.7", "4.1", "4.1"]
+test "left alone, the controller never guesses" {
+  expect guess_entries(Week(clock.last_minute, [])).is_empty()
 }
 
 test "a repair stops the guessing at once, and only the all clear waits" {
@@ -70,16 +67,13 @@ test "a grower who ignores the alert still loses the crop" {
 }
 
 fn alarm_notes(week: Week, crop: Crop) -> List<Text> {
-  week.entries_so_far()
+  entries_about_alarms(week)
     .filter(entry => entry.crop == crop)
-    .filter(
-      entry => ["alarm", "limit", "guessing", "left out"].any(word => entry.text.contains(word))
-    )
     .map(entry => "{clock.stamp(entry.minute)} {entry.place()} {entry.kind.label}: {entry.text}")
 }
 
 test "an alarm rings again each time that it's 3 °C worse, but not while it's left ringing" {
-  var week = Week(at(:monday, 21, 22), experiments.all[1].actions())
+  var week = Week(at(:monday, 21, 22), experiments.jam_before_the_frost.actions())
   acknowledge(edit week, :seedlings, :cold)
   week.go_to(at(:monday, 23, 39))
   acknowledge(edit week, :seedlings, :cold)
@@ -133,7 +127,7 @@ test "the sensor alarm names the one that's out each time that it rings" {
 }
 
 test "limits that take back an alarm in its first minute take back its entries too" {
-  var week = Week(at(:monday, 21, 22), experiments.all[1].actions())
+  var week = Week(at(:monday, 21, 22), experiments.jam_before_the_frost.actions())
   acknowledge(edit week, :seedlings, :cold)
   set_limits(edit week, :seedlings, 5, 28)
   expect alarm_notes(week, :seedlings)

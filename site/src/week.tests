@@ -114,6 +114,14 @@ test "mist stops before the leaves are wet, though the air is warming faster tha
   }
 }
 
+// The page shows one decimal, and three of these are on the edge of rounding the other way.
+test "left alone, each bay ends the week with a little mold" {
+  house = Week(clock.last_minute, []).at(clock.last_minute)
+  mold = Crop.all.map(crop => house.bay(crop).truth.climate.mold)
+  expect mold.map(percent => (percent.to_fixed(2), percent.to_fixed(1)))
+    == [("1.25", "1.3"), ("3.75", "3.7"), ("4.10", "4.1"), ("4.15", "4.1")]
+}
+
 test "left alone, playing stops just five times" {
   var week = Week(0, []), stops = List<(Text, Crop, Trouble)>()
   while week.play_on(clock.last_minute, week.rings_now()) is some(ring) {

@@ -31,13 +31,13 @@ test "left alone, each faulty sensor raises an alarm, and the lettuce is twice t
 }
 
 test "a vent that's jammed before the frost leaves the seedlings too cold all night" {
-  week = Week(at(:tuesday, 9), experiments.all[1].actions())
+  week = Week(at(:tuesday, 9), experiments.jam_before_the_frost.actions())
   expect history(week)
     == ["tomatoes sensor, Mon 11:33 to Mon 20:45", "seedlings cold, Mon 21:22 to Tue 08:38, 8.6"]
 }
 
 test "in a guess, cold goes by the coldest sensor, though it's left out" {
-  week = Week(at(:monday, 19, minutes: 8), experiments.all[0].actions())
+  week = Week(at(:monday, 19, minutes: 8), experiments.fool_the_vote.actions())
   (bay, board) = (week.at(week.now).bay(:cucumbers), week.board_at(week.now))
   expect board.alarm(:cucumbers, :guessing)?.raised == at(:monday, 14, minutes: 55)
   expect board.alarm(:cucumbers, :cold) is some(cold)
@@ -65,7 +65,7 @@ fn state(edit week: Week, minute: Minute, crop: Crop, trouble: Trouble) -> Str {
 }
 
 test "an acknowledged alarm stands until it clears" {
-  var week = Week(at(:monday, 21, 22), experiments.all[1].actions())
+  var week = Week(at(:monday, 21, 22), experiments.jam_before_the_frost.actions())
   acknowledge(edit week, :seedlings, :cold)
   week.act(:seedlings, :unjam)
   expect state(edit week, at(:monday, 21, 52), :seedlings, :cold) == "quiet"
@@ -102,7 +102,7 @@ test "an acknowledgment follows an alarm whose start is moved, but not one that'
 }
 
 test "an acknowledgment of an alarm that's quiet by then doesn't put off its ringing" {
-  var week = Week(at(:monday, 16), experiments.all[0].actions())
+  var week = Week(at(:monday, 16), experiments.fool_the_vote.actions())
   acknowledge(edit week, :cucumbers, :guessing)
   week.go_to(at(:monday, 15))
   acknowledge(edit week, :cucumbers, :guessing)

@@ -1,6 +1,6 @@
 import ../control/voting { Sensor }
 import ../experiments
-import ../helpers { acknowledge, set_limits }
+import ../helpers { acknowledge, entries_about_alarms, set_limits }
 import ../journal { Kind }
 import ../units { Tenths }
 import ../week { Week }
@@ -22,7 +22,7 @@ test "alarms that were raised together are listed west to east, and then cold, h
 }
 
 test "a bay can have all four alarms, and acknowledging quiets just one" {
-  var week = Week(clock.at(:monday, 20), experiments.all[0].actions())
+  var week = Week(clock.at(:monday, 20), experiments.fool_the_vote.actions())
   set_limits(edit week, :cucumbers, 16, 21)
   week.go_to(week.now + 14)
   acknowledge(edit week, :cucumbers, :cold)
@@ -149,13 +149,11 @@ test "whatever the grower does, the alarms match the model, and alter nothing in
   }
 
   week.go_to(week.now + 240)
-  expected = Trouble.all.flat_map(trouble => expect_as_modeled(week, crop, trouble))
-  written = week.entries_so_far().filter(
-    entry => entry.crop == crop
-      and ["Too ", "cold alarm", "hot alarm", "guessing", "sensor alarm", "sensor left out"].any(
-        words => entry.text.contains(words)
-      )
-  )
+  settings = week.actions
+    .filter(action => action.change is :alarms(:set_limits(_)))
+    .map(action => (Int(action.minute), Kind.grower))
+  expected = settings + Trouble.all.flat_map(trouble => expect_as_modeled(week, crop, trouble))
+  written = entries_about_alarms(week).filter(entry => entry.crop == crop)
   expect written.map(entry => (Int(entry.minute), entry.kind)) == expected.sorted_by(note => note.0)
 
   without = Week(week.now, week.actions.filter(action => action.change is not :alarms(_)))

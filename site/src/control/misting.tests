@@ -45,16 +45,13 @@ fn run_lengths(week: Week, crop: Crop) -> List<Int> {
   lengths
 }
 
-test "left alone, no run needs finishing, and the mold is as it was" {
+test "left alone, no run needs finishing" {
   week = Week(clock.last_minute, [])
   for crop in Crop.all {
     for minute in 0..=week.now {
       expect week.at(minute).bay(crop).decision.wanted.mist.reason is not :finishing(_)
     }
   }
-
-  expect Crop.all.map(crop => week.at(week.now).bay(crop).truth.climate.mold.to_fixed(2))
-    == ["1.25", "3.75", "4.10", "4.15"]
 }
 
 test "behind a vent that's jammed shut, each short run finishes at 20%" {
@@ -79,7 +76,7 @@ test "the usual rules can take a finishing run back, and its 15 minutes don't be
 }
 
 test "a run is finished for just the minutes that it lacks" {
-  week = Week(friday(12, 37), experiments.all[1].actions())
+  week = Week(friday(12, 37), experiments.jam_before_the_frost.actions())
   expect mist(week, :seedlings, friday(9, 0), friday(9, 16))
     == "09:00 0%, 09:01 100%, 09:08 20%, 09:16 0%"
   expect mist(week, :seedlings, friday(11, 51), week.now)

@@ -1,5 +1,5 @@
 import test_tabs { css, open_tab, wait }
-import ../helpers { slide_to, start_override, text_of, time_shown }
+import ../helpers { chosen_bay, slide_to, start_override, text_of, time_shown }
 
 with test_tabs
 
@@ -40,7 +40,7 @@ test "the next alert stops the clock, and turns to its bay" {
   expect time_shown(tab) == "Monday 11:33" and tab.is_visible("Play")
   tab.click("Next alert")
   expect time_shown(tab).starts_with("Tuesday 22:") and tab.is_visible("Play")
-  expect text_of(tab, "[role=tab][aria-selected=true] b") == "Cucumbers"
+  expect chosen_bay(tab) == "Cucumbers"
   expect tab.has_text(css(".toast"), "Cucumbers: Sensor C was voted out.")
   slide_to(tab, :thursday, 0, 0)
   tab.click("Next alert")

@@ -1,6 +1,6 @@
 import test_tabs { css, open_tab }
 import ../clock
-import ../helpers { slide_to, text_of }
+import ../helpers { chosen_bay, slide_to, text_of }
 import ../week { Week }
 
 with test_tabs
@@ -33,7 +33,7 @@ test "the page opens on a sensor that's been voted out" {
   expect text_of(tab, "[aria-selected=true] .badge") == "No dew | B out"
   expect text_of(tab, ".sensor.out") == "B" and text_of(tab, ".bay-tomatoes .sensor.out") == "B"
   tab.click(css(".bay-lettuce"))
-  expect text_of(tab, "[aria-selected=true] b") == "Lettuce"
+  expect chosen_bay(tab) == "Lettuce"
 }
 
 test "the weather station warns of the gale" {
