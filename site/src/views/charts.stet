@@ -8,14 +8,15 @@ import ../plot { Axis, Frame, Measure, Source, Span }
 import ../units { tenths }
 import ../world/bay { Bay }
 
-table Alert | label: Str {
-  flagged   | "Flagged"
-  wet       | "Truly wet"
-  wind      | "High wind"
-  outvoted  | "Sensor out"
+// The thin lanes under the devices' own, each of which is either on or off.
+table StatusLane | label: Str {
+  flagged        | "Flagged"
+  wet            | "Truly wet"
+  wind           | "High wind"
+  outvoted       | "Sensor out"
 }
 
-fn Alert.is_on(self, bay: Bay) -> Bool {
+fn StatusLane.is_on(self, bay: Bay) -> Bool {
   match self {
     :flagged => bay.is_flagged()
     :wet => bay.truth.climate.is_wet()
@@ -73,11 +74,11 @@ pub view Charts() {
           </Plot>
         </div>
       }
-      for alert in Alert.all {
-        <div class="lane thin lane-{alert.name}">
-          <span class.on={alert.is_on(@inspected)}>{alert.label}</span>
-          <Plot low={0} high={1} label="{alert.label} over time">
-            <path class="area" d={@frame.steps(desk.week, bay => Int(alert.is_on(bay)))}/>
+      for lane in StatusLane.all {
+        <div class="lane thin lane-{lane.name}">
+          <span class.on={lane.is_on(@inspected)}>{lane.label}</span>
+          <Plot low={0} high={1} label="{lane.label} over time">
+            <path class="area" d={@frame.steps(desk.week, bay => Int(lane.is_on(bay)))}/>
           </Plot>
         </div>
       }
