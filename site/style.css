@@ -17,27 +17,46 @@ html, body { background: var(--page); }
 .opening { height: 1000rem; }
 
 .desk { max-width: 92rem; margin: 0 auto; padding: 0 clamp(0.6rem, 2vw, 1.5rem) 2rem; }
-.top { display: grid; gap: 0.6rem; padding: 0.75rem 0; background: var(--page); }
 
-@media (height >= 36rem) {
-  html { scroll-padding-top: 11rem; --banner-end: 15rem; }
-  .top { position: sticky; top: 0; z-index: 5; }
+/* The header sticks to the top of the screen, and the alarm banner is its last row. All of the
+   banner's placing is here, and views/alarm_board.css has only its look. */
+.top {
+  position: sticky;
+  top: 0;
+  z-index: 5;
+  display: grid;
+  gap: 0.6rem;
+  padding: 0.75rem 0;
+  background: var(--page);
 }
 
-/* Only the alarm banner stays on a short screen, which it couldn't do from inside the header's box. */
-@media (height < 36rem) {
-  .top { display: contents; }
-  .top > :not(.sr-only) { margin-block: 0.75rem; }
-  html { --banner-end: 25vh; }
+/* These were measured where the toolbar wraps, at a width of 40rem. A wider screen's header is
+   shorter, and the narrowest phones' is a little taller. */
+html {
+  /* The toolbar and the timeline come to 10.9rem. */
+  --header-end: 11rem;
+  /* A banner of two lines adds 3.3rem to that, and its gap 0.6rem. */
+  --banner-end: 15rem;
 }
 
-/* The focus and any dialog keep below a ringing alarm's banner. */
+/* The focus keeps below the header. While an alarm rings, it and any dialog keep below the banner. */
+html { scroll-padding-top: var(--header-end); }
 html:has(.banner p) { scroll-padding-top: var(--banner-end); }
 .top:has(.banner p) ~ dialog { top: var(--banner-end); max-height: calc(100dvh - var(--banner-end) - 1rem); }
 
-/* On a phone the title scrolls away, and the clock stays. */
+/* On a phone the title scrolls away, and the clock stays. This is the header's padding of 0.75rem,
+   the title's 2.6rem, and half of the 0.5rem between that and the clock. */
 @media (width < 40rem) {
   .top { top: -3.6rem; }
+}
+
+/* The header would crowd a short screen, so only the banner sticks, and takes at most a quarter of
+   it. It couldn't stick from inside the header's box. */
+@media (height < 36rem) {
+  html { --header-end: auto; --banner-end: 25vh; }
+  .top { display: contents; }
+  .top > :not(.sr-only) { margin-block: 0.75rem; }
+  .banner:not(.sr-only) { position: sticky; top: 0; z-index: 5; max-height: var(--banner-end); overflow: hidden; }
 }
 
 main, .bay-panel, .controls { display: grid; grid-template-columns: minmax(0, 1fr); gap: 1rem; }

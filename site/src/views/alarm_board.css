@@ -1,3 +1,4 @@
+/* The banner is placed with the rest of the header, in style.css. */
 .banner:not(.sr-only) {
   display: grid;
   grid-template-columns: auto minmax(0, 1fr) auto;
@@ -45,9 +46,4 @@ ol { margin: 0; padding: 0; list-style: none; }
 
 @media (width < 40rem) {
   .about b { width: 100%; }
-}
-
-/* The rest of the header scrolls away on a short screen. */
-@media (height < 36rem) {
-  .banner:not(.sr-only) { position: sticky; top: 0; z-index: 5; max-height: 25vh; overflow: hidden; }
 }
