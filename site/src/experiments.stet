@@ -17,7 +17,13 @@ pub fn Experiment.actions(self) -> List<Event> {
   @changes.map(change => Event { minute: @minute, crop: @crop, change })
 }
 
-pub const all: List<Experiment> = [fool_the_vote, jam_before_the_frost, mist_a_shut_bay, open_up_for_the_gale, beat_the_controller]
+pub const all: List<Experiment> = [
+  fool_the_vote,
+  jam_before_the_frost,
+  mist_a_shut_bay,
+  open_up_for_the_gale,
+  beat_the_controller,
+]
 
 pub const fool_the_vote = Experiment {
   title: "Fool the vote",
