@@ -56,24 +56,29 @@ pub data Monitor {
   last_cleared: Minute = 0,
 }
 
-// The monitor one minute later, given that minute's finding and requests.
-pub fn Monitor.next(self, finding: Finding, requests: [Request]) -> Monitor {
+// The monitor one minute later, given that minute's finding and requests. A week keeps every
+// minute's, so all those between one alarm and the next share one.
+pub fn next_monitor(
+  before: Frozen<Monitor>,
+  finding: Finding,
+  requests: [Request],
+) -> Frozen<Monitor> {
   Finding { minute, crop, trouble, stands, temperature } = finding
   if not stands {
-    return if @alarm is none { self } else { Monitor { last_cleared: minute } }
+    return if before.alarm is none { before } else { Frozen.of(Monitor { last_cleared: minute }) }
   }
 
-  var alarm = if @alarm is some(standing) {
+  var alarm = if before.alarm is some(standing) {
     standing.next(minute, temperature)
   } else {
     Alarm { crop, trouble, raised: minute, worst: temperature, rang: minute }
   }
 
-  if alarm.is_ringing() and @is_acknowledged(trouble, requests) {
+  if alarm.is_ringing() and before.is_acknowledged(trouble, requests) {
     alarm.quiet = Quiet { since: minute, temperature }
   }
 
-  Monitor { ..self, alarm }
+  Frozen.of(Monitor { alarm, last_cleared: before.last_cleared })
 }
 
 // Limits that are set in the past can move an alarm's start, and it's still the same alarm. But if

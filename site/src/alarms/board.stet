@@ -18,10 +18,10 @@ pub fn BayAlarms.new(crop: Crop) -> BayAlarms { BayAlarms { limits: first_limits
 
 pub fn BayAlarms.monitor(self, trouble: Trouble) -> Monitor {
   match trouble {
-    :cold => @cold.monitor
-    :hot => @hot.monitor
-    :guessing => @guessing.monitor
-    :left_out => @left_out.monitor
+    :cold => @cold.monitor.value
+    :hot => @hot.monitor.value
+    :guessing => @guessing.monitor.value
+    :left_out => @left_out.monitor.value
   }
 }
 

@@ -5,7 +5,7 @@ import ../clock { Minute }
 import ../control/controller { Decision }
 import ../control/voting { Readings }
 import ../units { Tenths }
-import ./alarm { Finding, Monitor, Request, Trouble }
+import ./alarm { Finding, Monitor, Request, Trouble, next_monitor }
 import ./limits { Limits }
 
 pub const minutes_to_raise = 15
@@ -36,7 +36,7 @@ pub fn Side.temperature(self, decision: Decision) -> Tenths {
 }
 
 pub data TemperatureWatch {
-  monitor: Monitor = Monitor {},
+  monitor: Frozen<Monitor> = Frozen.of(Monitor {}),
   minutes_beyond: Int = 0,
   minutes_within: Int = 0,
 }
@@ -68,11 +68,15 @@ pub fn TemperatureWatch.next(
     temperature,
   }
 
-  TemperatureWatch { monitor: @monitor.next(finding, requests), minutes_beyond, minutes_within }
+  TemperatureWatch {
+    monitor: next_monitor(@monitor, finding, requests),
+    minutes_beyond,
+    minutes_within,
+  }
 }
 
 // The controller's alert for guessing keeps its own count.
-pub data GuessWatch { monitor: Monitor = Monitor {} }
+pub data GuessWatch { monitor: Frozen<Monitor> = Frozen.of(Monitor {}) }
 
 pub fn GuessWatch.next(
   self,
@@ -82,11 +86,11 @@ pub fn GuessWatch.next(
 ) -> GuessWatch {
   stands = decision.guess_alert != :clear
   finding = Finding { minute, crop: decision.inputs.crop, trouble: :guessing, stands }
-  GuessWatch { monitor: @monitor.next(finding, requests) }
+  GuessWatch { monitor: next_monitor(@monitor, finding, requests) }
 }
 
 // The count carries on if another sensor takes the place of the one that's out.
-pub data SensorWatch { monitor: Monitor = Monitor {}, minutes_out: Int = 0 }
+pub data SensorWatch { monitor: Frozen<Monitor> = Frozen.of(Monitor {}), minutes_out: Int = 0 }
 
 pub fn SensorWatch.next(
   self,
@@ -97,5 +101,5 @@ pub fn SensorWatch.next(
   minutes_out = if decision.vote.left_out is none { 0 } else { @minutes_out + 1 }
   stands = minutes_out >= minutes_out_to_raise
   finding = Finding { minute, crop: decision.inputs.crop, trouble: :left_out, stands }
-  SensorWatch { monitor: @monitor.next(finding, requests), minutes_out }
+  SensorWatch { monitor: next_monitor(@monitor, finding, requests), minutes_out }
 }

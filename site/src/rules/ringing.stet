@@ -1,5 +1,5 @@
 // When an alarm that stands is ringing, and what quiets it.
-import ../alarms/alarm { Finding, Monitor, Request, Trouble }
+import ../alarms/alarm { Finding, Monitor, Request, Trouble, next_monitor }
 import ../clock { Minute }
 import ../control/crops { Crop }
 import ../journal
@@ -65,8 +65,11 @@ proof fn monitor_carries_on(week: Week, crop: Crop, trouble: Trouble, minute: Mi
   require minute <= week.now
 
   claim requests_at(minute, crop, week.actions) returns _
-  claim before.next(finding, requests) returns _
-  claim identical(monitor_at(week, crop, trouble, minute), before.next(finding, requests))
+  claim next_monitor(Frozen.of(before), finding, requests) returns _
+  claim identical(
+    monitor_at(week, crop, trouble, minute),
+    next_monitor(Frozen.of(before), finding, requests).value,
+  )
 
   alarms_carry_on(week, crop, minute)
 }
